@@ -1,0 +1,40 @@
+// The stored data, and the rules that every change to it has to follow.
+import server/private_rows { Private }
+import server/saved_state { Tx }
+import server/store
+
+pub type Name = Text
+  where not it.is_blank() and it.char_count() <= 100, "must have 1 to 100 characters"
+
+pub data Venue { name: Name, creator: Text }
+
+pub data VenueIndexes { creator: store.Index<Text> }
+
+pub VenueIndexes is store.Indexes<Text, Private<Venue>> {
+  fn add_keys(edit self, _id: Text, stored: Private<Venue>) {
+    @creator.add(stored.read_for_index(@creator).creator)
+  }
+}
+
+// A `Private` row's owner is its venue's id, and it can only be read through access.stet.
+pub type State {
+  pub venues: store.Table<Text, Private<Venue>, store.InMemory, VenueIndexes> = store.Table(),
+}
+
+pub State is store.Tables
+
+pub const database = saved_state.Database<State>.new()
+
+pub State is saved_state.Stored {
+  keeps_members = true
+
+  fn rules(before: State, after: State, edit tx: Tx) {
+    // A new table won't compile until it's listed here.
+    State { venues } = after
+
+    true_owners = venues.all_changes(before.venues, (id, _, row) => row is none or row?.owner == id)
+    kept_true_owners =
+      tx.keeps_rule("a row belongs to the venue that it's filed under", true_owners)
+    proved require kept_true_owners
+  }
+}

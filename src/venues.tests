@@ -1,0 +1,22 @@
+import server/scenarios { anonymous }
+import ./scenes { add_venue, sign_up, with_server }
+
+with scenarios
+
+test "a venue needs a name and someone who is signed in" {
+  with_server(() => {
+    ann = sign_up("ann")
+    expect ann.post("/venues", `{"name":"Rink"}`).text_at("name") == "Rink"
+    expect ann.post("/venues", `{"name":" "}`).status() == 400
+    expect anonymous().post("/venues", `{"name":"Rink"}`).status() == 401
+  })
+}
+
+test "one operator can create only so many venues" {
+  with_server(() => {
+    ann = sign_up("ann")
+    for _ in 0..max_venues_per_creator { _ = add_venue(ann) }
+    expect ann.post("/venues", `{"name":"Rink"}`).contains("too_many_venues")
+    expect sign_up("bo").post("/venues", `{"name":"Rink"}`).status() == 201
+  })
+}

@@ -16,9 +16,20 @@ pub VenueIndexes is store.Indexes<Text, Private<Venue>> {
   }
 }
 
+pub data Operator { added_at: Moment }
+
+pub data OperatorIndexes { member: store.Index<Text> }
+
+pub OperatorIndexes is store.Indexes<(Text, Text), Operator> {
+  fn add_keys(edit self, key: (Text, Text), _operator: Operator) { @member.add(key.1) }
+}
+
 // A `Private` row's owner is its venue's id, and it can only be read through access.stet.
 pub type State {
   pub venues: store.Table<Text, Private<Venue>, store.InMemory, VenueIndexes> = store.Table(),
+  // By venue and member.
+  pub operators: store.Table<(Text, Text), Operator, store.InMemory, OperatorIndexes> =
+    store.Table(),
 }
 
 pub State is store.Tables
@@ -30,11 +41,21 @@ pub State is saved_state.Stored {
 
   fn rules(before: State, after: State, edit tx: Tx) {
     // A new table won't compile until it's listed here.
-    State { venues } = after
+    State { venues, operators } = after
+
+    by_operators = venues.all_changes(before.venues, (id, _, _) => before.may_change(tx, id))
+      and operators.all_changes(before.operators, ((id, _), _, _) => before.may_change(tx, id))
+    kept_by_operators = tx.keeps_rule("only a venue's operators can change it", by_operators)
+    proved require kept_by_operators
 
     true_owners = venues.all_changes(before.venues, (id, _, row) => row is none or row?.owner == id)
     kept_true_owners =
       tx.keeps_rule("a row belongs to the venue that it's filed under", true_owners)
     proved require kept_true_owners
   }
+}
+
+// Anyone may create a venue, and from then on only its operators may change it.
+fn State.may_change(self, tx: Tx, venue_id: Str) -> Bool {
+  @operators.has((venue_id, tx.user_id)) or not @venues.has(venue_id)
 }

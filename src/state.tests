@@ -1,17 +1,29 @@
 // These tests break each rule in `State.rules` on purpose. The routes never do, so nothing else
 // would notice if a rule were weakened or removed.
 
+// Returns whether the rules let `user_id` make this edit to a State in which Ann runs a rink.
 fn is_allowed(user_id: Str, make_edit: fn(edit State)) -> Bool {
-  before = State {}
+  var before = State {}
+  before.venues.put("rink", venue_row("rink"))
+  before.operators.put(("rink", "ann"), operator)
   var after = copy before, tx = saved_state.fake_tx(user_id, Moment.epoch())
   make_edit(edit after)
   saved_state.run_rules(before, after, edit tx)
   tx.broken_rule is none
 }
 
+const operator = Operator { added_at: Moment.epoch() }
+
 fn venue_row(owner: Str) -> Private<Venue> { Private(owner, Venue { name: "A", creator: "ann" }) }
 
 test "a row belongs to the venue that it's filed under" {
   expect is_allowed("ann", state => state.venues.put("rink", venue_row("rink")))
   expect not is_allowed("ann", state => state.venues.put("rink", venue_row("gym")))
+}
+
+test "only a venue's operators can change it" {
+  user = each("ann", "bo", "")
+  is_operator = user == "ann"
+  expect is_allowed(user, state => state.venues.remove("rink")) == is_operator
+  expect is_allowed(user, state => state.operators.put(("rink", "bo"), operator)) == is_operator
 }

@@ -20,3 +20,15 @@ test "one operator can create only so many venues" {
     expect sign_up("bo").post("/venues", `{"name":"Rink"}`).status() == 201
   })
 }
+
+test "an operator's own venues are listed, a page at a time" {
+  with_server(() => {
+    (ann, bo) = (sign_up("ann"), sign_up("bo"))
+    for name in ["Rink", "Gym"] { _ = add_venue(ann, name) }
+    first = ann.get("/venues?limit=1")
+    expect first.int_at("items.size") == 1 and first.text_at("items.0.name") == "Rink"
+    second = ann.get("/venues?from={first.text_at("next")}")
+    expect second.text_at("items.0.name") == "Gym" and second.json_at("next") == "null"
+    expect bo.get("/venues").int_at("items.size") == 0
+  })
+}

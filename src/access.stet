@@ -1,0 +1,37 @@
+// Who may do what. Handlers can look inside a venue's rows only through a Viewer. Another venue's
+// rows get 404, as if they didn't exist.
+import error
+import server/http { SignedIn }
+import server/private_rows { Private, Reader }
+import server/saved_state { Tx }
+import ./state { State, Venue }
+
+// The right to read one venue's rows.
+pub check Viewer { reader: Reader }
+
+pub fn viewer_for(state: State, caller: SignedIn<Text>, venue_id: Str) -> Viewer {
+  claim succeeds == state.operators.has((venue_id, caller.id))
+  claim if succeeds { result.reader.owner == venue_id }
+
+  if not state.operators.has((venue_id, caller.id)) { fail error.not_found() }
+  Viewer { reader: private_rows.read_as(venue_id) }
+}
+
+// Use this inside a change. It lets in only the venue's operators.
+pub fn writer_for(state: State, tx: Tx, venue_id: Str) -> Viewer {
+  claim succeeds == state.operators.has((venue_id, tx.user_id))
+  claim if succeeds { result.reader.owner == venue_id }
+
+  if not state.operators.has((venue_id, tx.user_id)) { fail error.not_found() }
+  Viewer { reader: private_rows.read_as(venue_id) }
+}
+
+// Fails with 404 unless there is a row, and it's from the viewer's venue.
+pub fn Viewer.open<T: Copy + Owned>(self, row: Private<T>?) -> T {
+  claim succeeds == (row is some(stored) and stored.owner == @reader.owner)
+
+  found = row else fail error.not_found()
+  found.read(@reader) else fail error.not_found()
+}
+
+pub fn Viewer.venue(self, state: State) -> Venue { @open(state.venues.get(@reader.owner)) }

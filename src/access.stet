@@ -4,6 +4,7 @@ import error
 import server/http { SignedIn }
 import server/private_rows { Private, Reader }
 import server/saved_state { Tx }
+import ./preset { Version }
 import ./state { State, Venue }
 
 // The right to read one venue's rows.
@@ -35,3 +36,7 @@ pub fn Viewer.open<T: Copy + Owned>(self, row: Private<T>?) -> T {
 }
 
 pub fn Viewer.venue(self, state: State) -> Venue { @open(state.venues.get(@reader.owner)) }
+
+pub fn Viewer.preset(self, state: State, id: Str) -> Version {
+  @open(state.presets.get((@reader.owner, id)))
+}

@@ -2,13 +2,22 @@
 import server/access_test { Customer }
 import server/request_search
 import server/scenarios
-import ./scenes { add_venue, log_in, sign_up, with_server }
+import ./preset { Overtime, Preset }
+import ./samples { soccer }
+import ./scenes { add_preset, add_venue, save_preset, log_in, sign_up, with_server }
 
 with scenarios
 
 fn set_up_customer(name: Str) -> Customer {
   (owner, spare) = (sign_up(name), log_in(name))
-  _ = add_venue(owner, "{name}'s rink")
+  venue = add_venue(owner, "{name}'s rink")
+  for sudden_death in [true, false] {
+    overtime = Overtime { seconds: 5, break_seconds: 5, sudden_death }
+    preset = Preset { ..soccer, name: "{name}'s soccer", period_seconds: 5, overtime }
+    id = add_preset(owner, venue, preset)
+    _ = save_preset(owner, venue, id, preset)
+  }
+
   Customer { people: [owner], leavers: [(spare, spare.new_request("POST", "/logout", ""))] }
 }
 

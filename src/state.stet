@@ -2,9 +2,8 @@
 import server/private_rows { Private }
 import server/saved_state { Tx }
 import server/store
-
-pub type Name = Text
-  where not it.is_blank() and it.char_count() <= 100, "must have 1 to 100 characters"
+import ./name { Name }
+import ./preset { Version }
 
 pub data Venue { name: Name, creator: Text }
 
@@ -30,6 +29,8 @@ pub type State {
   // By venue and member.
   pub operators: store.Table<(Text, Text), Operator, store.InMemory, OperatorIndexes> =
     store.Table(),
+  // The latest version of each, by venue and id.
+  pub presets: store.Table<(Text, Text), Private<Version>> = store.Table(),
 }
 
 pub State is store.Tables
@@ -41,19 +42,23 @@ pub State is saved_state.Stored {
 
   fn rules(before: State, after: State, edit tx: Tx) {
     // A new table won't compile until it's listed here.
-    State { venues, operators } = after
+    State { venues, operators, presets } = after
 
     by_operators = venues.all_changes(before.venues, (id, _, _) => before.may_change(tx, id))
       and operators.all_changes(before.operators, ((id, _), _, _) => before.may_change(tx, id))
+      and presets.all_changes(before.presets, ((id, _), _, _) => before.may_change(tx, id))
     kept_by_operators = tx.keeps_rule("only a venue's operators can change it", by_operators)
     proved require kept_by_operators
 
-    true_owners = venues.all_changes(before.venues, (id, _, row) => row is none or row?.owner == id)
+    true_owners = venues.all_changes(before.venues, (id, _, row) => is_under(id, row))
+      and presets.all_changes(before.presets, ((id, _), _, row) => is_under(id, row))
     kept_true_owners =
       tx.keeps_rule("a row belongs to the venue that it's filed under", true_owners)
     proved require kept_true_owners
   }
 }
+
+fn is_under<T>(venue_id: Str, row: Private<T>?) -> Bool { row is none or row?.owner == venue_id }
 
 // Anyone may create a venue, and from then on only its operators may change it.
 fn State.may_change(self, tx: Tx, venue_id: Str) -> Bool {

@@ -1,5 +1,6 @@
 // These tests break each rule in `State.rules` on purpose. The routes never do, so nothing else
 // would notice if a rule were weakened or removed.
+import ./samples { hockey }
 
 // Returns whether the rules let `user_id` make this edit to a State in which Ann runs a rink.
 fn is_allowed(user_id: Str, make_edit: fn(edit State)) -> Bool {
@@ -12,6 +13,7 @@ fn is_allowed(user_id: Str, make_edit: fn(edit State)) -> Bool {
   tx.broken_rule is none
 }
 
+const first_version = Version { number: 1, preset: hockey }
 const operator = Operator { added_at: Moment.epoch() }
 
 fn venue_row(owner: Str) -> Private<Venue> { Private(owner, Venue { name: "A", creator: "ann" }) }
@@ -19,6 +21,10 @@ fn venue_row(owner: Str) -> Private<Venue> { Private(owner, Venue { name: "A", c
 test "a row belongs to the venue that it's filed under" {
   expect is_allowed("ann", state => state.venues.put("rink", venue_row("rink")))
   expect not is_allowed("ann", state => state.venues.put("rink", venue_row("gym")))
+  expect not is_allowed(
+    "ann",
+    state => state.presets.put(("rink", "1"), Private("gym", first_version)),
+  )
 }
 
 test "only a venue's operators can change it" {
@@ -26,4 +32,6 @@ test "only a venue's operators can change it" {
   is_operator = user == "ann"
   expect is_allowed(user, state => state.venues.remove("rink")) == is_operator
   expect is_allowed(user, state => state.operators.put(("rink", "bo"), operator)) == is_operator
+  preset = Private("rink", first_version)
+  expect is_allowed(user, state => state.presets.put(("rink", "1"), preset)) == is_operator
 }

@@ -5,8 +5,9 @@ import server/http { Created, Reply, Request, Response, SignedIn }
 import server/private_rows { Private }
 import server/verbs { Verbs }
 import ./access
+import ./name { Name }
 import ./paging { Page, Wanted }
-import ./state { database, Name, Operator, Venue }
+import ./state { database, Operator, Venue }
 
 const max_venues_per_creator = 100
 

@@ -1,0 +1,28 @@
+// A sport's rules. These types are both what's stored and what operators send.
+import json { Json }
+import ./name { Name }
+
+const seconds_in_a_day = 86_400
+
+pub type PeriodCount = Int where 1 <= it <= 100
+pub type PeriodSeconds = Int where 1 <= it <= seconds_in_a_day
+pub type BreakSeconds = Int where 0 <= it <= seconds_in_a_day
+
+pub type Direction = up | down
+
+// `break_seconds` is the break between regulation and overtime.
+pub data Overtime { seconds: PeriodSeconds, break_seconds: BreakSeconds, sudden_death: Bool }
+
+pub data Preset {
+  name: Name,
+  periods: PeriodCount,
+  period_seconds: PeriodSeconds,
+  direction: Direction,
+  break_seconds: List<BreakSeconds>,  // in order, so that half time can be longer than the rest
+  overtime: Overtime? = none,
+} where break_seconds.size == periods - 1, "needs one break between each two periods"
+
+pub Preset is Json { writes_null = true }
+
+// A preset as it was once saved. The first is number 1, and each edit adds one.
+pub data Version { number: Int, preset: Preset }

@@ -1,0 +1,71 @@
+// The routes for a venue's library of presets.
+import error
+import json { Json }
+import server/http { Created, Reply, Request, Response, SignedIn }
+import server/private_rows { Private }
+import server/verbs { Verbs }
+import ./access
+import ./paging { Page, Wanted }
+import ./preset { Preset, Version }
+import ./state { database }
+
+const max_presets_per_venue = 1_000
+
+pub fn add_routes(edit router: http.Router<Text>) {
+  router.read("GET /venues/:venue/presets", list)
+  router.read("GET /venues/:venue/presets/:id", show)
+  router.write("POST /venues/:venue/presets", create)
+  router.write("PUT /venues/:venue/presets/:id", save)
+  router.write("DELETE /venues/:venue/presets/:id", delete)
+}
+
+pub data PresetView is Json { id: Text, version: Int, rules: Preset }
+
+pub fn PresetView.new(id: Str, version: Version) -> PresetView {
+  PresetView { id, version: version.number, rules: version.preset }
+}
+
+fn list(caller: SignedIn<Text>, request: Request, venue: Str, wanted: Wanted) -> Page<PresetView> {
+  database.read(request, state => {
+    viewer = access.viewer_for(state, caller, venue)
+    rows = state.presets.all().under(venue)
+    Page(rows.page(wanted.from, wanted.limit, ((_, id), row) => PresetView(id, viewer.open(row))))
+  })
+}
+
+fn show(caller: SignedIn<Text>, request: Request, venue: Str, id: Str) -> PresetView {
+  database.read(request, state => {
+    PresetView(id, access.viewer_for(state, caller, venue).preset(state, id))
+  })
+}
+
+fn create(caller: SignedIn<Text>, request: Request, venue: Str, preset: Preset) -> Response {
+  database.write(request, caller, (state, tx) => {
+    _ = access.writer_for(state, tx, venue)
+    if state.presets.count_under(venue) >= max_presets_per_venue {
+      fail error.conflict(code: "too_many_presets")
+    }
+
+    id = tx.new_id()
+    version = Version { number: 1, preset }
+    state.presets.insert((venue, id), Private(venue, version))
+    Created(PresetView(id, version)).respond()
+  })
+}
+
+fn save(caller: SignedIn<Text>, request: Request, venue: Str, id: Str, preset: Preset) -> Response {
+  database.write(request, caller, (state, tx) => {
+    viewer = access.writer_for(state, tx, venue)
+    version = Version { number: viewer.preset(state, id).number + 1, preset }
+    state.presets.put((venue, id), Private(venue, version))
+    http.json_of(200, PresetView(id, version))
+  })
+}
+
+fn delete(caller: SignedIn<Text>, request: Request, venue: Str, id: Str) -> Response {
+  database.write(request, caller, (state, tx) => {
+    _ = access.writer_for(state, tx, venue).preset(state, id)
+    state.presets.remove((venue, id))
+    http.empty(204)
+  })
+}

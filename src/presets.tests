@@ -1,0 +1,57 @@
+import tasks
+import server/scenarios { kill, start }
+import ./samples { hockey, soccer }
+import ./scenes { add_preset, add_venue, save_preset, sign_up, with_server }
+
+with scenarios
+
+test "a preset is saved, edited and deleted, and survives a crash" {
+  with_server(() => {
+    ann = sign_up("ann")
+    rink = add_venue(ann)
+    id = add_preset(ann, rink, hockey)
+    expect ann.get("{rink}/presets").json_at("items.0.rules") == json.encode(hockey)
+    expect save_preset(ann, rink, id, soccer).int_at("version") == 2
+
+    kill()
+    start([])
+    expect ann.get("{rink}/presets/{id}").json_at("rules") == json.encode(soccer)
+    expect ann.delete("{rink}/presets/{id}").status() == 204
+    expect ann.get("{rink}/presets/{id}").status() == 404
+    expect save_preset(ann, rink, id, soccer).status() == 404
+  })
+}
+
+test "a preset that can't be played is refused" {
+  with_server(() => {
+    ann = sign_up("ann")
+    rink = add_venue(ann)
+    for (good, bad) in [
+      (`"periods":3`, `"periods":0`),
+      (`"periods":3`, `"periods":4`),
+      (`1200`, `0`),
+      (`1200`, `86401`),
+      (`"down"`, `"sideways"`),
+      (`[600,900]`, `[600,-1]`),
+      (`"seconds":300`, `"seconds":0`),
+      (`,"sudden_death":true`, ""),
+    ] {
+      expect ann.post("{rink}/presets", json.encode(hockey).replace(good, bad)).status() == 400
+    }
+
+    expect ann.get("{rink}/presets").int_at("items.size") == 0
+  })
+}
+
+test "edits that are saved at the same time each get their own version" {
+  with_server(() => {
+    ann = sign_up("ann")
+    rink = add_venue(ann)
+    id = add_preset(ann, rink, hockey)
+    versions = simulate(only: [], () => {
+      tasks.map_index(3, _ => save_preset(ann, rink, id, soccer).int_at("version"))
+    })
+
+    expect versions.sorted() == [2, 3, 4]
+  })
+}

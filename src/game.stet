@@ -1,0 +1,152 @@
+// A game, from its first period to its result. Nothing here reads the time or the store.
+import server/store
+import ./period { Period, Stage }
+import ./preset { Preset, Version }
+
+pub type Points = Int where 0 <= it <= 1_000_000
+pub type PointsScored = Int where 1 <= it <= 1_000_000
+
+pub type Side = home | away
+pub data Score { home: Points = 0, away: Points = 0 }
+
+pub data Ended { period: Period, at: Moment }
+
+pub type Phase =
+  | not_started
+  | playing(Period)  // whether its clock is running or stopped
+  | on_break(Ended)
+  | finished(Ended)
+  | called_off
+
+pub type Action = begin_period | stop_clock | start_clock | score(Side, PointsScored) | call_off
+
+pub type Refusal =
+  | not_started
+  | period_in_progress
+  | no_period_in_progress
+  | game_over
+  | score_too_high
+
+// A stored game doesn't notice that its period has run out, so look at it through `at`.
+pub type Game {
+  pub readonly latest: Version,  // what the next period will be played by
+  pub readonly phase: Phase = :not_started,
+  pub readonly score: Score = Score {},
+}
+  // A sudden-death overtime never goes on once a side is ahead.
+  claim if @phase is :playing(period) and period.is_sudden_death() { @score.home == @score.away }
+
+  // A break always leads to another period.
+  claim if @phase is :on_break(last) {
+    stage_after(last.period.stage, @latest.preset, @score) is not none
+  }
+
+pub Game is store.Row
+
+pub fn Game.new(take version: Version) -> Game { Game { latest: version } }
+
+pub fn Game.is_over(self) -> Bool { @phase is :finished(_) | :called_off }
+
+// What follows a period, or none if the game is then over.
+fn stage_after(last: Stage, preset: Preset, score: Score) -> Stage? {
+  :regulation(number) = last else return none
+  if number < preset.periods { return :regulation(number + 1) }
+  if preset.overtime is not none and score.home == score.away { :overtime } else { none }
+}
+
+// The period that `begin_period` would begin, or none if the game isn't waiting for one.
+pub fn Game.next_period(self) -> Period? {
+  claim (result is not none) == (@phase is :not_started | :on_break(_))
+
+  stage: Stage = match @phase {
+    :not_started => :regulation(1)
+    :on_break(last) => try stage_after(last.period.stage, @latest.preset, @score)
+    :playing(_) | :finished(_) | :called_off => return none
+  }
+
+  Period { stage, version: @latest }
+}
+
+// The game that follows the end of a period.
+fn decide(take last: Ended, take latest: Version, score: Score) -> Game {
+  goes_on = stage_after(last.period.stage, latest.preset, score) is not none
+  Game { latest, score, phase: if goes_on { :on_break(last) } else { :finished(last) } }
+}
+
+// The game as it stands at `now`. Time alone can end a period, but never begins one.
+pub fn Game.at(self, now: Moment) -> Game {
+  claim result.score == @score and result.latest == @latest
+  claim if result.phase is :playing(_) { result.phase == @phase }
+
+  :playing(period) = @phase else return self
+  ran_out_at = period.ran_out_at(now) else return self
+  decide(Ended { period: period.stopped(now), at: ran_out_at }, @latest, @score)
+}
+
+pub fn Game.after(self, action: Action, now: Moment) -> Game {
+  spec before = @at(now)
+
+  // Overtime begins only if the preset has one, and regulation has ended level.
+  claim if succeeds
+      and before.phase is not :playing(_)
+      and result.phase is :playing(period)
+      and period.stage is :overtime {
+    period.version.preset.overtime is not none
+      and before.score.home == before.score.away
+      and before.phase is :on_break(last)
+      and last.period.stage is :regulation(number)
+      and number >= period.version.preset.periods
+  }
+
+  // In sudden death the first score is counted, and ends the game.
+  claim if before.phase is :playing(period)
+      and period.is_sudden_death()
+      and action is :score(_, points) {
+    if before.score.home + points <= 1_000_000 {
+      succeeds and result.phase is :finished(_) and result.score.home != result.score.away
+    }
+  }
+
+  // A game that's waiting for a period can always begin it.
+  claim if action is :begin_period and before.phase is :not_started | :on_break(_) {
+    succeeds and result.phase is :playing(_)
+  }
+
+  game = @at(now)
+  if game.is_over() { fail Refusal.game_over }
+  match action {
+    :begin_period => {
+      period = game.next_period() else fail Refusal.period_in_progress
+      Game { ..game, phase: :playing(period.started(now)) }
+    }
+    :stop_clock => Game { ..game, phase: :playing(game.period_in_progress().stopped(now)) }
+    :start_clock => Game { ..game, phase: :playing(game.period_in_progress().started(now)) }
+    :score(side, points) => game.with_score(game.score.plus(side, points), now)
+    :call_off => Game { ..game, phase: :called_off }
+  }
+}
+
+fn Game.period_in_progress(self) -> Period {
+  :playing(period) = @phase else fail Refusal.no_period_in_progress
+  period
+}
+
+fn Game.with_score(self, score: Score, now: Moment) -> Game {
+  match @phase {
+    :not_started => fail Refusal.not_started
+    :playing(period) if period.is_sudden_death() and score.home != score.away => {
+      Game { ..self, score, phase: :finished(Ended { period: period.stopped(now), at: now }) }
+    }
+    :playing(_) => Game { ..self, score }
+    // A score on the horn is entered during the break, and may leave no need for overtime.
+    :on_break(last) => decide(last, @latest, score)
+    :finished(_) | :called_off => fail Refusal.game_over
+  }
+}
+
+fn Score.plus(self, side: Side, points: PointsScored) -> Score {
+  match side {
+    :home => Score { ..self, home: Points.of(@home + points) else fail Refusal.score_too_high }
+    :away => Score { ..self, away: Points.of(@away + points) else fail Refusal.score_too_high }
+  }
+}

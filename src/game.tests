@@ -1,0 +1,84 @@
+import ./preset { Overtime }
+import ./samples { hockey, soccer }
+
+// A game, and the time that it has reached.
+data Play { game: Game, now: Moment = Moment.epoch() }
+
+fn Play.new(preset: Preset) -> Play { Play { game: Game(Version { number: 1, preset }) } }
+
+fn Play.act(edit self, action: Action) { @game = @game.after(action, @now) }
+
+fn Play.wait(edit self, time: Duration) { @now += time }
+
+fn Play.phase(self) -> Phase { @game.at(@now).phase }
+
+fn Play.play_periods(edit self, count: Int) {
+  for _ in 0..count {
+    @act(:begin_period)
+    @wait(1h)
+  }
+}
+
+test "a period ends when its time runs out, and the next waits for the operator" {
+  var play = Play(soccer)
+  play.act(:begin_period)
+  play.wait(25m - 1ms)
+  expect play.phase() is :playing(_)
+  expect play.act(:begin_period) fails Refusal.period_in_progress
+
+  play.wait(1ms)
+  expect play.phase() is :on_break(_)
+  expect play.act(each(Action.start_clock, :stop_clock)) fails Refusal.no_period_in_progress
+
+  play.wait(24h)
+  play.act(:begin_period)
+  expect play.phase() is :playing(period) and period.stage == :regulation(2)
+}
+
+test "a level game is a draw if the preset has no overtime" {
+  var play = Play(soccer)
+  play.play_periods(2)
+  expect play.phase() is :finished(_)
+  expect play.act(:begin_period) fails Refusal.game_over
+}
+
+test "there's no overtime if a side is ahead, even by a score that's entered after the horn" {
+  var play = Play(hockey)
+  periods_before_score = each(1, 3)
+  play.play_periods(periods_before_score)
+  play.act(:score(each(Side.all), 1))
+  play.play_periods(3 - periods_before_score)
+  expect play.phase() is :finished(_)
+}
+
+test "sudden death ends at the first score, and its clock stops there" {
+  var play = Play(hockey)
+  play.play_periods(3)
+  play.act(:begin_period)
+  play.wait(2m)
+  play.act(:score(:away, 1))
+  play.wait(1m)
+  expect play.phase() is :finished(last) and last.period.clock(play.now) == 3m
+  expect play.act(:score(:home, 1)) fails Refusal.game_over
+}
+
+test "any other overtime is played to its end, and there's only one" {
+  overtime = Overtime { seconds: 300, break_seconds: 0, sudden_death: false }
+  var play = Play(Preset { ..soccer, overtime })
+  play.play_periods(2)
+  play.act(:begin_period)
+  for side in Side.all { play.act(:score(side, 2)) }
+  expect play.phase() is :playing(_)
+  play.wait(5m)
+  expect play.phase() is :finished(_) and play.game.score == Score { home: 2, away: 2 }
+}
+
+test "a score is refused before the game, after it's called off, and past the limit" {
+  var play = Play(soccer)
+  expect play.act(:score(:home, 1)) fails Refusal.not_started
+  play.act(:begin_period)
+  play.act(:score(:home, 1_000_000))
+  expect play.act(:score(:home, 1)) fails Refusal.score_too_high
+  play.act(:call_off)
+  expect play.act(:score(:away, 1)) fails Refusal.game_over
+}

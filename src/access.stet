@@ -5,7 +5,7 @@ import server/http { SignedIn }
 import server/private_rows { Private, Reader }
 import server/saved_state { Tx }
 import ./preset { Version }
-import ./state { State, Venue }
+import ./state { SavedGame, State, Venue }
 
 // The right to read one venue's rows.
 pub check Viewer { reader: Reader }
@@ -39,4 +39,14 @@ pub fn Viewer.venue(self, state: State) -> Venue { @open(state.venues.get(@reade
 
 pub fn Viewer.preset(self, state: State, id: Str) -> Version {
   @open(state.presets.get((@reader.owner, id)))
+}
+
+pub fn Viewer.game(self, state: State, id: Str) -> SavedGame {
+  @open(state.games.get((@reader.owner, id)))
+}
+
+// Returns it with its id.
+pub fn Viewer.current_game(self, state: State) -> (Text, SavedGame)? {
+  id = try @venue(state).current_game
+  (id, @game(state, id))
 }

@@ -67,6 +67,16 @@ pub fn Game.next_period(self) -> Period? {
   Period { stage, version: @latest }
 }
 
+// How much of the break is left, or none outside one. It rests at zero until the next period
+// begins.
+pub fn Game.break_left(self, now: Moment) -> Duration? {
+  :on_break(last) = @phase else return none
+  :regulation(number) = last.period.stage else panic("no break follows overtime")
+  seconds = @latest.preset.break_after(number) else panic("a break always leads to a period")
+  length = Duration.from_seconds(seconds)
+  length - (now - last.at).clamp(0s, length)
+}
+
 // The game that follows the end of a period.
 fn decide(take last: Ended, take latest: Version, score: Score) -> Game {
   goes_on = stage_after(last.period.stage, latest.preset, score) is not none

@@ -12,6 +12,7 @@ import server/private_rows
 import server/saved_state
 import ./access
 import ./accounts
+import ./games
 import ./presets
 import ./state { database }
 import ./venues
@@ -23,6 +24,7 @@ fn add_routes(edit router: http.Router<Text>) {
   accounts.add_routes(edit router)
   venues.add_routes(edit router)
   presets.add_routes(edit router)
+  games.add_routes(edit router)
   router.health("/healthz", () => true)
 }
 

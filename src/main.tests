@@ -3,8 +3,8 @@ import server/access_test { Customer }
 import server/request_search
 import server/scenarios
 import ./preset { Overtime, Preset }
-import ./samples { soccer }
-import ./scenes { add_preset, add_venue, save_preset, log_in, sign_up, with_server }
+import ./samples { hockey }
+import ./scenes { add_game, add_preset, add_venue, save_preset, log_in, sign_up, with_server }
 
 with scenarios
 
@@ -13,9 +13,13 @@ fn set_up_customer(name: Str) -> Customer {
   venue = add_venue(owner, "{name}'s rink")
   for sudden_death in [true, false] {
     overtime = Overtime { seconds: 5, break_seconds: 5, sudden_death }
-    preset = Preset { ..soccer, name: "{name}'s soccer", period_seconds: 5, overtime }
+    preset = Preset { ..hockey, name: "{name}'s hockey", overtime }
     id = add_preset(owner, venue, preset)
     _ = save_preset(owner, venue, id, preset)
+    game = add_game(owner, venue, id)
+    _ = owner.post("{game}/begin-period", "")
+    _ = owner.post("{game}/points", `{"side":"home"}`)
+    if sudden_death { _ = owner.post("{game}/call-off", "") }
   }
 
   Customer { people: [owner], leavers: [(spare, spare.new_request("POST", "/logout", ""))] }

@@ -1,9 +1,8 @@
 // One period and its clock. The clock isn't ticked: what it shows is worked out from when it was
 // last started, so it stays right through a restart of the server.
-import ./preset { Version }
+import ./preset { PeriodCount, Version }
 
-// Regulation periods are numbered from 1.
-pub type Stage = regulation(Int) | overtime
+pub type Stage = regulation(PeriodCount) | overtime
 
 // A period has its own copy of the version that it began with, and nothing replaces that.
 pub data Period {

@@ -24,5 +24,10 @@ pub data Preset {
 
 pub Preset is Json { writes_null = true }
 
+// The length of the break after this regulation period, or none if no period can follow it.
+pub fn Preset.break_after(self, period: PeriodCount) -> BreakSeconds? {
+  if period < @periods { @break_seconds[period - 1] } else { @overtime?.break_seconds }
+}
+
 // A preset as it was once saved. The first is number 1, and each edit adds one.
 pub data Version { number: Int, preset: Preset }

@@ -29,3 +29,37 @@ pub fn add_preset(operator: TestClient, venue: Str, preset: Preset) -> Text {
 pub fn save_preset(operator: TestClient, venue: Str, id: Str, preset: Preset) -> Reply {
   operator.put("{venue}/presets/{id}", json.encode(preset))
 }
+
+pub fn post_game(operator: TestClient, venue: Str, preset_id: Str) -> Reply {
+  operator.post("{venue}/games", json.object().put("preset_id", preset_id).finish())
+}
+
+// Returns the new game's path.
+pub fn add_game(operator: TestClient, venue: Str, preset_id: Str) -> Text {
+  "{venue}/games/{post_game(operator, venue, preset_id).text_at("id")}"
+}
+
+// Ann's rink, with one preset and a game that hasn't started. `venue` and `game` are paths.
+pub data Rink { ann: TestClient, venue: Text, preset_id: Text, game: Text }
+
+pub fn open_rink(preset: Preset) -> Rink {
+  ann = sign_up("ann")
+  venue = add_venue(ann)
+  preset_id = add_preset(ann, venue, preset)
+  Rink { ann, venue, preset_id, game: add_game(ann, venue, preset_id) }
+}
+
+pub fn Rink.press(self, button: Str) -> Reply { @ann.post("{@game}/{button}", "") }
+
+pub fn Rink.score(self, side: Str) -> Reply {
+  @ann.post("{@game}/points", json.object().put("side", side).finish())
+}
+
+pub fn Rink.look(self) -> Reply { @ann.get(@game) }
+
+pub fn Rink.play_periods(self, count: Int) {
+  for _ in 0..count {
+    expect @press("begin-period").status() == 200
+    scenarios.move_clock(1h)
+  }
+}

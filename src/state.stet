@@ -2,10 +2,11 @@
 import server/private_rows { Private }
 import server/saved_state { Tx }
 import server/store
+import ./game { Game }
 import ./name { Name }
 import ./preset { Version }
 
-pub data Venue { name: Name, creator: Text }
+pub data Venue { name: Name, creator: Text, current_game: Text? = none }
 
 pub data VenueIndexes { creator: store.Index<Text> }
 
@@ -14,6 +15,8 @@ pub VenueIndexes is store.Indexes<Text, Private<Venue>> {
     @creator.add(stored.read_for_index(@creator).creator)
   }
 }
+
+pub data SavedGame { preset_id: Text, game: Game }
 
 pub data Operator { added_at: Moment }
 
@@ -31,6 +34,8 @@ pub type State {
     store.Table(),
   // The latest version of each, by venue and id.
   pub presets: store.Table<(Text, Text), Private<Version>> = store.Table(),
+  // By venue and id.
+  pub games: store.Table<(Text, Text), Private<SavedGame>> = store.Table(),
 }
 
 pub State is store.Tables
@@ -42,16 +47,18 @@ pub State is saved_state.Stored {
 
   fn rules(before: State, after: State, edit tx: Tx) {
     // A new table won't compile until it's listed here.
-    State { venues, operators, presets } = after
+    State { venues, operators, presets, games } = after
 
     by_operators = venues.all_changes(before.venues, (id, _, _) => before.may_change(tx, id))
       and operators.all_changes(before.operators, ((id, _), _, _) => before.may_change(tx, id))
       and presets.all_changes(before.presets, ((id, _), _, _) => before.may_change(tx, id))
+      and games.all_changes(before.games, ((id, _), _, _) => before.may_change(tx, id))
     kept_by_operators = tx.keeps_rule("only a venue's operators can change it", by_operators)
     proved require kept_by_operators
 
     true_owners = venues.all_changes(before.venues, (id, _, row) => is_under(id, row))
       and presets.all_changes(before.presets, ((id, _), _, row) => is_under(id, row))
+      and games.all_changes(before.games, ((id, _), _, row) => is_under(id, row))
     kept_true_owners =
       tx.keeps_rule("a row belongs to the venue that it's filed under", true_owners)
     proved require kept_true_owners

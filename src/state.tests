@@ -14,6 +14,7 @@ fn is_allowed(user_id: Str, make_edit: fn(edit State)) -> Bool {
 }
 
 const first_version = Version { number: 1, preset: hockey }
+const saved_game = SavedGame { preset_id: "1", game: Game(first_version) }
 const operator = Operator { added_at: Moment.epoch() }
 
 fn venue_row(owner: Str) -> Private<Venue> { Private(owner, Venue { name: "A", creator: "ann" }) }
@@ -25,6 +26,7 @@ test "a row belongs to the venue that it's filed under" {
     "ann",
     state => state.presets.put(("rink", "1"), Private("gym", first_version)),
   )
+  expect not is_allowed("ann", state => state.games.put(("rink", "1"), Private("gym", saved_game)))
 }
 
 test "only a venue's operators can change it" {
@@ -34,4 +36,6 @@ test "only a venue's operators can change it" {
   expect is_allowed(user, state => state.operators.put(("rink", "bo"), operator)) == is_operator
   preset = Private("rink", first_version)
   expect is_allowed(user, state => state.presets.put(("rink", "1"), preset)) == is_operator
+  game = Private("rink", saved_game)
+  expect is_allowed(user, state => state.games.put(("rink", "1"), game)) == is_operator
 }

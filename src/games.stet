@@ -1,0 +1,138 @@
+// The routes with which operators run a game. A venue's newest game is its current one, and only
+// that can be changed.
+import error
+import json { Json }
+import server/http { Created, Reply, Request, Response, SignedIn }
+import server/private_rows { Private }
+import server/verbs { Verbs }
+import ./access
+import ./game { Action, Game, PointsScored, Refusal, Side }
+import ./game_view { GameView }
+import ./paging { Page, Wanted }
+import ./state { database, SavedGame, State, Venue }
+
+const max_games_per_venue = 10_000
+
+pub fn add_routes(edit router: http.Router<Text>) {
+  router.read("GET /venues/:venue/games", list)
+  router.read("GET /venues/:venue/games/:id", show)
+  router.write("POST /venues/:venue/games", create)
+  router.write("DELETE /venues/:venue/games/:id", delete)
+  router.write("POST /venues/:venue/games/:id/begin-period", begin_period)
+  router.write("POST /venues/:venue/games/:id/stop-clock", stop_clock)
+  router.write("POST /venues/:venue/games/:id/start-clock", start_clock)
+  router.write("POST /venues/:venue/games/:id/points", add_points)
+  router.write("POST /venues/:venue/games/:id/call-off", call_off)
+}
+
+pub fn view(id: Str, saved: SavedGame, now: Moment) -> GameView {
+  GameView(id, saved.preset_id, saved.game, now)
+}
+
+// Newest first.
+fn list(caller: SignedIn<Text>, request: Request, venue: Str, wanted: Wanted) -> Page<GameView> {
+  now = Clock.now()
+  database.read(request, state => {
+    viewer = access.viewer_for(state, caller, venue)
+    rows = state.games.all().under(venue).reversed()
+    Page(rows.page(wanted.from, wanted.limit, ((_, id), row) => view(id, viewer.open(row), now)))
+  })
+}
+
+fn show(caller: SignedIn<Text>, request: Request, venue: Str, id: Str) -> GameView {
+  now = Clock.now()
+  database.read(request, state => {
+    view(id, access.viewer_for(state, caller, venue).game(state, id), now)
+  })
+}
+
+data NewGame is Json { preset_id: Text }
+
+fn create(caller: SignedIn<Text>, request: Request, venue: Str, new: NewGame) -> Response {
+  database.write(request, caller, (state, tx) => {
+    viewer = access.writer_for(state, tx, venue)
+    saved = SavedGame { preset_id: new.preset_id, game: Game(viewer.preset(state, new.preset_id)) }
+    if viewer.current_game(state) is some((previous_id, previous)) {
+      ended = previous.game.at(tx.now)
+      if not ended.is_over() { fail error.conflict(code: "game_not_over") }
+
+      // Saving its end keeps it over even if the machine's time is set back.
+      state.games.put((venue, previous_id), Private(venue, SavedGame { ..previous, game: ended }))
+    }
+
+    if state.games.count_under(venue) >= max_games_per_venue {
+      fail error.conflict(code: "too_many_games")
+    }
+
+    id = tx.new_id()
+    state.games.insert((venue, id), Private(venue, saved))
+    state.venues.put(venue, Private(venue, Venue { ..viewer.venue(state), current_game: id }))
+    Created(view(id, saved, tx.now)).respond()
+  })
+}
+
+fn delete(caller: SignedIn<Text>, request: Request, venue: Str, id: Str) -> Response {
+  database.write(request, caller, (state, tx) => {
+    viewer = access.writer_for(state, tx, venue)
+    if not viewer.game(state, id).game.at(tx.now).is_over() {
+      fail error.conflict(code: "game_not_over")
+    }
+
+    state.games.remove((venue, id))
+    if viewer.venue(state).current_game == id {
+      state.venues.put(venue, Private(venue, Venue { ..viewer.venue(state), current_game: none }))
+    }
+
+    http.empty(204)
+  })
+}
+
+fn begin_period(caller: SignedIn<Text>, request: Request, venue: Str, id: Str) -> Response {
+  act(caller, request, venue, id, :begin_period)
+}
+
+fn stop_clock(caller: SignedIn<Text>, request: Request, venue: Str, id: Str) -> Response {
+  act(caller, request, venue, id, :stop_clock)
+}
+
+fn start_clock(caller: SignedIn<Text>, request: Request, venue: Str, id: Str) -> Response {
+  act(caller, request, venue, id, :start_clock)
+}
+
+data Scored is Json { side: Side, points: PointsScored = 1 }
+
+fn add_points(
+  caller: SignedIn<Text>,
+  request: Request,
+  venue: Str,
+  id: Str,
+  scored: Scored,
+) -> Response {
+  act(caller, request, venue, id, :score(scored.side, scored.points))
+}
+
+fn call_off(caller: SignedIn<Text>, request: Request, venue: Str, id: Str) -> Response {
+  act(caller, request, venue, id, :call_off)
+}
+
+fn act(caller: SignedIn<Text>, request: Request, venue: Str, id: Str, action: Action) -> Response {
+  database.write(request, caller, (state, tx) => {
+    viewer = access.writer_for(state, tx, venue)
+    before = viewer.game(state, id)
+    if viewer.venue(state).current_game != id { fail error.conflict(code: "not_the_current_game") }
+    game = before.game.after(action, tx.now) catch refusal { fail conflict_for(refusal) }
+    saved = SavedGame { ..before, game }
+    state.games.put((venue, id), Private(venue, saved))
+    http.json_of(200, view(id, saved, tx.now))
+  })
+}
+
+fn conflict_for(refusal: Refusal) -> error.Error {
+  match refusal {
+    :not_started => error.conflict(code: "not_started")
+    :period_in_progress => error.conflict(code: "period_in_progress")
+    :no_period_in_progress => error.conflict(code: "no_period_in_progress")
+    :game_over => error.conflict(code: "game_over")
+    :score_too_high => error.conflict(code: "score_too_high")
+  }
+}

@@ -1,0 +1,91 @@
+import tasks
+import time
+import server/scenarios { kill, move_clock, start }
+import ./samples { hockey, soccer }
+import ./scenes { add_game, open_rink, post_game, with_server }
+
+with scenarios
+
+// A scene's calls take a few simulated milliseconds each, so this rounds to the nearest second.
+fn seconds_at(reply: scenarios.Reply, field: Str) -> Int { (reply.int_at(field) + 500) / 1000 }
+
+fn as_of(reply: scenarios.Reply) -> Moment {
+  time.parse(reply.text_at("as_of")) else panic("as_of isn't a time")
+}
+
+test "a hockey game goes through its breaks to sudden death" {
+  with_server(() => {
+    rink = open_rink(hockey)
+    expect rink.look().text_at("status") == "not_started"
+    expect rink.press("begin-period").int_at("period.clock_ms") == 1_200_000
+
+    move_clock(5m)
+    stopped = rink.press("stop-clock")
+    expect stopped.text_at("status") == "stopped" and seconds_at(stopped, "period.clock_ms") == 900
+    move_clock(1h)
+    resumed = rink.press("start-clock")
+    expect resumed.text_at("status") == "running"
+      and resumed.json_at("period") == stopped.json_at("period")
+
+    for (clock, next, break_left) in [(15m, "2", 590), (20m, "3", 890), (20m, "null", 50)] {
+      move_clock(clock + 10s)
+      shown = rink.look()
+      expect shown.text_at("status") == "on_break" and shown.json_at("period.number") == next
+      expect seconds_at(shown, "break_left_ms") == break_left
+      move_clock(1h)
+      expect rink.look().int_at("break_left_ms") == 0
+      _ = rink.press("begin-period")
+    }
+
+    expect rink.look().json_at("period.is_overtime") == "true"
+    result = rink.score("away")
+    expect result.text_at("status") == "finished"
+      and result.json_at("score") == `{"home":0,"away":1}`
+    late = rink.score("home")
+    expect late.status() == 409 and late.contains("game_over")
+  })
+}
+
+test "the clock runs on while the server is down" {
+  with_server(() => {
+    rink = open_rink(soccer)
+    began = rink.press("begin-period")
+    kill()
+    move_clock(10m)
+    start([])
+    shown = rink.look()
+    passed = as_of(shown) - as_of(began)
+    expect passed >= 10m and shown.int_at("period.clock_ms") == passed.ms()
+  })
+}
+
+test "a game has to be over before it's replaced or deleted" {
+  with_server(() => {
+    rink = open_rink(soccer)
+    expect post_game(rink.ann, rink.venue, rink.preset_id).contains("game_not_over")
+    expect rink.ann.delete(rink.game).contains("game_not_over")
+
+    rink.play_periods(2)
+    second = add_game(rink.ann, rink.venue, rink.preset_id)
+    expect rink.press("call-off").contains("not_the_current_game")
+    expect rink.ann.get("{rink.venue}/games").text_at("items.1.status") == "finished"
+    move_clock(-1h)
+    expect rink.look().text_at("status") == "finished"
+
+    expect rink.ann.post("{second}/call-off", "").text_at("status") == "called_off"
+    for game in [second, rink.game] { expect rink.ann.delete(game).status() == 204 }
+    expect post_game(rink.ann, rink.venue, rink.preset_id).status() == 201
+  })
+}
+
+test "when both sides' scores arrive together in sudden death, only one counts" {
+  with_server(() => {
+    rink = open_rink(hockey)
+    rink.play_periods(3)
+    _ = rink.press("begin-period")
+    statuses =
+      simulate(only: [], () => tasks.map_index(2, i => rink.score(Side.all[i].name).status()))
+    expect statuses.sorted() == [200, 409]
+    expect rink.look().int_at("score.home") + rink.look().int_at("score.away") == 1
+  })
+}

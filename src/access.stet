@@ -27,6 +27,8 @@ pub fn writer_for(state: State, tx: Tx, venue_id: Str) -> Viewer {
   Viewer { reader: private_rows.read_as(venue_id) }
 }
 
+pub fn Viewer.venue_id(self) -> Str { @reader.owner }
+
 // Fails with 404 unless there is a row, and it's from the viewer's venue.
 pub fn Viewer.open<T: Copy + Owned>(self, row: Private<T>?) -> T {
   claim succeeds == (row is some(stored) and stored.owner == @reader.owner)

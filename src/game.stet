@@ -93,8 +93,36 @@ pub fn Game.at(self, now: Moment) -> Game {
   decide(Ended { period: period.stopped(now), at: ran_out_at }, @latest, @score)
 }
 
+// The game once an edit of its preset has been saved. During a period the edit only waits in
+// `latest`. During a break it takes effect, and so may end the game by removing what was to follow.
+pub fn Game.with_version(self, take version: Version, now: Moment) -> Game {
+  spec before = @at(now)
+  claim result.latest == version and result.score == @score
+
+  // An edit doesn't touch the period in progress, begin one, or restart a game that's over.
+  claim if before.phase is :on_break(last) {
+    result.phase == :on_break(last) or result.phase == :finished(last)
+  } else {
+    result.phase == before.phase
+  }
+
+  game = @at(now)
+  if game.phase is :on_break(last) { return decide(last, version, game.score) }
+  Game { ..game, latest: version }
+}
+
 pub fn Game.after(self, action: Action, now: Moment) -> Game {
   spec before = @at(now)
+
+  // A period keeps one version from start to end, and a new one begins with the latest.
+  claim if succeeds { result.latest == @latest }
+  claim if succeeds and result.phase is :playing(period) {
+    if before.phase is :playing(earlier) {
+      period.version == earlier.version and period.stage == earlier.stage
+    } else {
+      action is :begin_period and period.version == @latest and period.elapsed(now) == 0s
+    }
+  }
 
   // Overtime begins only if the preset has one, and regulation has ended level.
   claim if succeeds

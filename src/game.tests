@@ -8,6 +8,10 @@ fn Play.new(preset: Preset) -> Play { Play { game: Game(Version { number: 1, pre
 
 fn Play.act(edit self, action: Action) { @game = @game.after(action, @now) }
 
+fn Play.save(edit self, preset: Preset) {
+  @game = @game.with_version(Version { number: @game.latest.number + 1, preset }, @now)
+}
+
 fn Play.wait(edit self, time: Duration) { @now += time }
 
 fn Play.phase(self) -> Phase { @game.at(@now).phase }
@@ -81,4 +85,42 @@ test "a score is refused before the game, after it's called off, and past the li
   expect play.act(:score(:home, 1)) fails Refusal.score_too_high
   play.act(:call_off)
   expect play.act(:score(:away, 1)) fails Refusal.game_over
+}
+
+test "an edit in the last period decides whether there's overtime" {
+  var play = Play(hockey)
+  play.play_periods(2)
+  play.act(:begin_period)
+  play.save(Preset { ..hockey, overtime: none })
+  play.wait(20m)
+  expect play.phase() is :finished(_)
+}
+
+test "an edit that's saved just as the game finishes doesn't restart it" {
+  var play = Play(soccer)
+  play.play_periods(1)
+  play.act(:begin_period)
+  is_in_time = each(true, false)
+  play.wait(if is_in_time { 25m - 1ms } else { 25m })
+  play.save(hockey)
+  play.wait(1s)
+  expect (play.phase() is :on_break(_)) == is_in_time
+}
+
+test "an edit that leaves fewer periods than have been played ends regulation" {
+  var play = Play(hockey)
+  play.play_periods(2)
+  play.save(Preset { ..hockey, periods: 1, break_seconds: [] })
+  expect play.game.next_period()?.stage == :overtime
+  play.save(soccer)
+  expect play.phase() is :finished(_)
+}
+
+test "sudden death stays sudden death, whatever is saved during it" {
+  var play = Play(hockey)
+  play.play_periods(3)
+  play.act(:begin_period)
+  play.save(Preset { ..soccer, periods: 5, break_seconds: [1, 1, 1, 1] })
+  play.act(:score(:home, 1))
+  expect play.phase() is :finished(_)
 }

@@ -2,7 +2,7 @@
 import json { Json }
 import ./game { Game, Score }
 import ./period { Period }
-import ./presets { PresetView }
+import ./preset { PresetView, Version }
 
 pub type Status = not_started | running | stopped | on_break | finished | called_off
 
@@ -18,6 +18,7 @@ pub data GameView {
   period: PeriodView?,
   break_left_ms: Int?,
   preset: PresetView,
+  pending_preset: PresetView?,  // an edit that's waiting for this period to end
   as_of: Moment,
 }
 
@@ -46,6 +47,7 @@ pub fn GameView.new(id: Str, preset_id: Str, stored: Game, now: Moment) -> GameV
     period: period.map(it => PeriodView(it, now)),
     break_left_ms: game.break_left(now)?.ms(),
     preset: PresetView(preset_id, period?.version else game.latest),
+    pending_preset: if has_pending_edit(game) { PresetView(preset_id, game.latest) } else { none },
     as_of: now,
   }
 }
@@ -57,6 +59,10 @@ fn PeriodView.new(period: Period, now: Moment) -> PeriodView {
     clock_ms: period.clock(now).ms(),
     length_ms: period.length().ms(),
   }
+}
+
+fn has_pending_edit(game: Game) -> Bool {
+  game.phase is :playing(period) and period.version.number != game.latest.number
 }
 
 fn period_to_show(game: Game) -> Period? {
@@ -76,4 +82,22 @@ fn status_of(game: Game) -> Status {
     :finished(_) => :finished
     :called_off => :called_off
   }
+}
+
+// Whatever is saved during a period, the scoreboard goes on showing the same clock and rules for as
+// long as that period would have lasted, and the period then ends.
+pub proof fn edit_spares_the_period(game: Game, saved: Version, now: Moment, later: Moment) {
+  require game.at(now).phase is :playing(_)
+
+  spec edited = game.with_version(saved, now)
+  spec (shown, unedited) = (GameView("", "", edited, later), GameView("", "", game, later))
+  claim (edited.at(later).phase is :playing(_)) == (game.at(later).phase is :playing(_))
+  claim if game.at(later).phase is :playing(_) {
+    shown.status == unedited.status
+      and shown.period == unedited.period
+      and shown.preset == unedited.preset
+  }
+
+  // At the break, it shows the edit's rules.
+  claim if shown.status is :on_break { shown.preset.rules == saved.preset }
 }

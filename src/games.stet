@@ -5,10 +5,11 @@ import json { Json }
 import server/http { Created, Reply, Request, Response, SignedIn }
 import server/private_rows { Private }
 import server/verbs { Verbs }
-import ./access
+import ./access { Viewer }
 import ./game { Action, Game, PointsScored, Refusal, Side }
 import ./game_view { GameView }
 import ./paging { Page, Wanted }
+import ./preset { Version }
 import ./state { database, SavedGame, State, Venue }
 
 const max_games_per_venue = 10_000
@@ -113,6 +114,20 @@ fn add_points(
 
 fn call_off(caller: SignedIn<Text>, request: Request, venue: Str, id: Str) -> Response {
   act(caller, request, venue, id, :call_off)
+}
+
+// Call this in the change that saves an edit of a preset, so that the current game gets it.
+pub fn pass_on_edit(
+  edit state: State,
+  viewer: Viewer,
+  preset_id: Str,
+  version: Version,
+  now: Moment,
+) {
+  (id, current) = viewer.current_game(state) else return
+  if current.preset_id != preset_id { return }
+  saved = SavedGame { ..current, game: current.game.with_version(version, now) }
+  state.games.put((viewer.venue_id(), id), Private(viewer.venue_id(), saved))
 }
 
 fn act(caller: SignedIn<Text>, request: Request, venue: Str, id: Str, action: Action) -> Response {

@@ -1,8 +1,9 @@
 import tasks
 import time
 import server/scenarios { kill, move_clock, start }
+import ./preset { Preset }
 import ./samples { hockey, soccer }
-import ./scenes { add_game, open_rink, post_game, with_server }
+import ./scenes { add_game, add_preset, save_preset, open_rink, post_game, with_server }
 
 with scenarios
 
@@ -87,5 +88,74 @@ test "when both sides' scores arrive together in sudden death, only one counts" 
       simulate(only: [], () => tasks.map_index(2, i => rink.score(Side.all[i].name).status()))
     expect statuses.sorted() == [200, 409]
     expect rink.look().int_at("score.home") + rink.look().int_at("score.away") == 1
+  })
+}
+
+const short_hockey: Preset = Preset { ..hockey, period_seconds: 60, direction: :up }
+
+test "an edit waits for the break, even while the clock is stopped" {
+  with_server(() => {
+    rink = open_rink(hockey)
+    _ = rink.press("begin-period")
+    move_clock(5m)
+    stopped = rink.press("stop-clock")
+    rink.save(soccer)
+    rink.save(short_hockey)
+
+    shown = rink.look()
+    for field in ["status", "period", "preset"] {
+      expect shown.json_at(field) == stopped.json_at(field)
+    }
+
+    expect shown.json_at("pending_preset.rules") == json.encode(short_hockey)
+
+    _ = rink.press("start-clock")
+    move_clock(15m)
+    at_break = rink.look()
+    expect at_break.int_at("preset.version") == 3 and at_break.json_at("pending_preset") == "null"
+    expect rink.press("begin-period").json_at("period")
+      == `{"number":2,"is_overtime":false,"clock_ms":0,"length_ms":60000}`
+  })
+}
+
+test "an edit before the game or during a break takes effect at once" {
+  with_server(() => {
+    rink = open_rink(hockey)
+    rink.play_periods(each(0, 1))
+    rink.save(short_hockey)
+    expect rink.look().int_at("period.length_ms") == 60_000
+  })
+}
+
+test "a game isn't changed by another preset's edit, or by the deletion of its own" {
+  with_server(() => {
+    rink = open_rink(hockey)
+    other = add_preset(rink.ann, rink.venue, soccer)
+    _ = save_preset(rink.ann, rink.venue, other, short_hockey)
+    expect rink.ann.delete("{rink.venue}/presets/{rink.preset_id}").status() == 204
+    expect rink.press("begin-period").json_at("preset.rules") == json.encode(hockey)
+  })
+}
+
+test "a period that begins as an edit is saved has one version, and the edit isn't lost" {
+  with_server(() => {
+    rink = open_rink(hockey)
+    (began, _) = simulate(only: [], () => {
+      tasks.all(() => rink.press("begin-period"), () => rink.save(short_hockey))
+    })
+
+    expect rink.look().json_at("preset") == began.json_at("preset")
+    move_clock(1h)
+    expect rink.look().int_at("preset.version") == 2
+  })
+}
+
+test "whatever fails while an edit is saved, the game gets it exactly if the library does" {
+  with_server(() => {
+    rink = open_rink(hockey)
+    reply = simulate(() => save_preset(rink.ann, rink.venue, rink.preset_id, short_hockey))
+    in_library = rink.ann.get("{rink.venue}/presets/{rink.preset_id}")
+    expect rink.look().json_at("preset") == in_library.body
+    if reply.end is :status(200) { expect in_library.int_at("version") == 2 }
   })
 }

@@ -31,3 +31,9 @@ pub fn Preset.break_after(self, period: PeriodCount) -> BreakSeconds? {
 
 // A preset as it was once saved. The first is number 1, and each edit adds one.
 pub data Version { number: Int, preset: Preset }
+
+pub data PresetView is Json { id: Text, version: Int, rules: Preset }
+
+pub fn PresetView.new(id: Str, version: Version) -> PresetView {
+  PresetView { id, version: version.number, rules: version.preset }
+}

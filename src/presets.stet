@@ -1,12 +1,12 @@
 // The routes for a venue's library of presets.
 import error
-import json { Json }
 import server/http { Created, Reply, Request, Response, SignedIn }
 import server/private_rows { Private }
 import server/verbs { Verbs }
 import ./access
+import ./games
 import ./paging { Page, Wanted }
-import ./preset { Preset, Version }
+import ./preset { Preset, PresetView, Version }
 import ./state { database }
 
 const max_presets_per_venue = 1_000
@@ -17,12 +17,6 @@ pub fn add_routes(edit router: http.Router<Text>) {
   router.write("POST /venues/:venue/presets", create)
   router.write("PUT /venues/:venue/presets/:id", save)
   router.write("DELETE /venues/:venue/presets/:id", delete)
-}
-
-pub data PresetView is Json { id: Text, version: Int, rules: Preset }
-
-pub fn PresetView.new(id: Str, version: Version) -> PresetView {
-  PresetView { id, version: version.number, rules: version.preset }
 }
 
 fn list(caller: SignedIn<Text>, request: Request, venue: Str, wanted: Wanted) -> Page<PresetView> {
@@ -58,10 +52,12 @@ fn save(caller: SignedIn<Text>, request: Request, venue: Str, id: Str, preset: P
     viewer = access.writer_for(state, tx, venue)
     version = Version { number: viewer.preset(state, id).number + 1, preset }
     state.presets.put((venue, id), Private(venue, version))
+    games.pass_on_edit(edit state, viewer, id, version, tx.now)
     http.json_of(200, PresetView(id, version))
   })
 }
 
+// A game has its own copy of its preset, so it plays on.
 fn delete(caller: SignedIn<Text>, request: Request, venue: Str, id: Str) -> Response {
   database.write(request, caller, (state, tx) => {
     _ = access.writer_for(state, tx, venue).preset(state, id)

@@ -55,6 +55,10 @@ pub fn Rink.score(self, side: Str) -> Reply {
   @ann.post("{@game}/points", json.object().put("side", side).finish())
 }
 
+pub fn Rink.save(self, preset: Preset) {
+  expect save_preset(@ann, @venue, @preset_id, preset).status() == 200
+}
+
 pub fn Rink.look(self) -> Reply { @ann.get(@game) }
 
 pub fn Rink.play_periods(self, count: Int) {

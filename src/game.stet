@@ -18,7 +18,13 @@ pub type Phase =
   | finished(Ended)
   | called_off
 
-pub type Action = begin_period | stop_clock | start_clock | score(Side, PointsScored) | call_off
+pub type Action =
+  | begin_period
+  | stop_clock
+  | start_clock
+  | score(Side, PointsScored)
+  | correct(Score)
+  | call_off
 
 pub type Refusal =
   | not_started
@@ -145,12 +151,21 @@ pub fn Game.after(self, action: Action, now: Moment) -> Game {
     }
   }
 
+  // Nothing restarts a game whose overtime has ended.
+  claim if succeeds and before.phase is :finished(last) and last.period.stage is :overtime {
+    result.phase == before.phase
+  }
+
   // A game that's waiting for a period can always begin it.
   claim if action is :begin_period and before.phase is :not_started | :on_break(_) {
     succeeds and result.phase is :playing(_)
   }
 
   game = @at(now)
+  if game.phase is :finished(last) and action is :correct(score) {
+    return game.with_final_score(last, score)
+  }
+
   if game.is_over() { fail Refusal.game_over }
   match action {
     :begin_period => {
@@ -160,6 +175,7 @@ pub fn Game.after(self, action: Action, now: Moment) -> Game {
     :stop_clock => Game { ..game, phase: :playing(game.period_in_progress().stopped(now)) }
     :start_clock => Game { ..game, phase: :playing(game.period_in_progress().started(now)) }
     :score(side, points) => game.with_score(game.score.plus(side, points), now)
+    :correct(score) => game.with_score(score, now)
     :call_off => Game { ..game, phase: :called_off }
   }
 }
@@ -180,6 +196,13 @@ fn Game.with_score(self, score: Score, now: Moment) -> Game {
     :on_break(last) => decide(last, @latest, score)
     :finished(_) | :called_off => fail Refusal.game_over
   }
+}
+
+// A score on the final horn is entered after the game has finished. If it turns out that regulation
+// ended level, the game gets its overtime.
+fn Game.with_final_score(self, last: Ended, score: Score) -> Game {
+  needs_overtime = stage_after(last.period.stage, @latest.preset, score) == :overtime
+  Game { ..self, score, phase: if needs_overtime { :on_break(last) } else { :finished(last) } }
 }
 
 fn Score.plus(self, side: Side, points: PointsScored) -> Score {

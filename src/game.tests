@@ -124,3 +124,15 @@ test "sudden death stays sudden death, whatever is saved during it" {
   play.act(:score(:home, 1))
   expect play.phase() is :finished(_)
 }
+
+test "a correction doesn't restart a sudden death that has ended" {
+  var play = Play(hockey)
+  play.play_periods(3)
+  play.act(:begin_period)
+  play.act(:correct(Score { home: 2, away: 2 }))
+  expect play.phase() is :playing(_)
+  play.act(:correct(Score { home: 3, away: 2 }))
+  expect play.phase() is :finished(_)
+  play.act(:correct(Score { home: 2, away: 2 }))
+  expect play.phase() is :finished(_)
+}

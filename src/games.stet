@@ -6,7 +6,7 @@ import server/http { Created, Reply, Request, Response, SignedIn }
 import server/private_rows { Private }
 import server/verbs { Verbs }
 import ./access { Viewer }
-import ./game { Action, Game, PointsScored, Refusal, Side }
+import ./game { Action, Game, Points, PointsScored, Refusal, Score, Side }
 import ./game_view { GameView }
 import ./paging { Page, Wanted }
 import ./preset { Version }
@@ -23,6 +23,7 @@ pub fn add_routes(edit router: http.Router<Text>) {
   router.write("POST /venues/:venue/games/:id/stop-clock", stop_clock)
   router.write("POST /venues/:venue/games/:id/start-clock", start_clock)
   router.write("POST /venues/:venue/games/:id/points", add_points)
+  router.write("PUT /venues/:venue/games/:id/score", correct_score)
   router.write("POST /venues/:venue/games/:id/call-off", call_off)
 }
 
@@ -110,6 +111,18 @@ fn add_points(
   scored: Scored,
 ) -> Response {
   act(caller, request, venue, id, :score(scored.side, scored.points))
+}
+
+data Corrected is Json { home: Points, away: Points }
+
+fn correct_score(
+  caller: SignedIn<Text>,
+  request: Request,
+  venue: Str,
+  id: Str,
+  corrected: Corrected,
+) -> Response {
+  act(caller, request, venue, id, :correct(Score { home: corrected.home, away: corrected.away }))
 }
 
 fn call_off(caller: SignedIn<Text>, request: Request, venue: Str, id: Str) -> Response {

@@ -159,3 +159,18 @@ test "whatever fails while an edit is saved, the game gets it exactly if the lib
     if reply.end is :status(200) { expect in_library.int_at("version") == 2 }
   })
 }
+
+test "an equalizer on the final horn is entered as a correction, and leads to overtime" {
+  with_server(() => {
+    rink = open_rink(hockey)
+    rink.play_periods(2)
+    _ = rink.score("home")
+    rink.play_periods(1)
+    expect rink.look().text_at("status") == "finished"
+    expect rink.ann.put("{rink.game}/score", `{"away":1}`).status() == 400
+
+    corrected = rink.ann.put("{rink.game}/score", `{"home":1,"away":1}`)
+    expect corrected.text_at("status") == "on_break"
+    expect corrected.json_at("period.is_overtime") == "true"
+  })
+}

@@ -1,20 +1,42 @@
 // Who may do what. Handlers can look inside a venue's rows only through a Viewer. Another venue's
 // rows get 404, as if they didn't exist.
 import error
+import server/api_keys
 import server/http { SignedIn }
+import server/members { Members }
 import server/private_rows { Private, Reader }
 import server/saved_state { Tx }
 import ./preset { Version }
 import ./state { SavedGame, State, Venue }
 
+// A display's key gets 401 from every route that isn't under one of these.
+pub const displays_too: http.Options = http.Options { caller_kinds: ["_", "team_key"] }
+pub const displays_only: http.Options = http.Options { caller_kinds: ["team_key"] }
+
 // The right to read one venue's rows.
 pub check Viewer { reader: Reader }
 
-pub fn viewer_for(state: State, caller: SignedIn<Text>, venue_id: Str) -> Viewer {
-  claim succeeds == state.operators.has((venue_id, caller.id))
+// Lets in the venue's operators and its displays.
+pub fn viewer_for(
+  state: State,
+  accounts: Members,
+  caller: SignedIn<Text>,
+  venue_id: Str,
+) -> Viewer {
+  claim if api_keys.team_of(accounts, caller) is some(own_venue) {
+    succeeds == (own_venue == venue_id)
+  } else {
+    succeeds == state.operators.has((venue_id, caller.id))
+  }
+
   claim if succeeds { result.reader.owner == venue_id }
 
-  if not state.operators.has((venue_id, caller.id)) { fail error.not_found() }
+  is_let_in = match api_keys.team_of(accounts, caller) {
+    some(own_venue) => own_venue == venue_id
+    none => state.operators.has((venue_id, caller.id))
+  }
+
+  if not is_let_in { fail error.not_found() }
   Viewer { reader: private_rows.read_as(venue_id) }
 }
 

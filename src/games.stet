@@ -15,8 +15,11 @@ import ./state { database, SavedGame, State, Venue }
 const max_games_per_venue = 10_000
 
 pub fn add_routes(edit router: http.Router<Text>) {
-  router.read("GET /venues/:venue/games", list)
-  router.read("GET /venues/:venue/games/:id", show)
+  router.with(access.displays_too, group => {
+    group.read("GET /venues/:venue/games", list)
+    group.read("GET /venues/:venue/games/:id", show)
+  })
+
   router.write("POST /venues/:venue/games", create)
   router.write("DELETE /venues/:venue/games/:id", delete)
   router.write("POST /venues/:venue/games/:id/begin-period", begin_period)
@@ -33,18 +36,18 @@ pub fn view(id: Str, saved: SavedGame, now: Moment) -> GameView {
 
 // Newest first.
 fn list(caller: SignedIn<Text>, request: Request, venue: Str, wanted: Wanted) -> Page<GameView> {
-  now = Clock.now()
+  (now, accounts) = (Clock.now(), database.members())
   database.read(request, state => {
-    viewer = access.viewer_for(state, caller, venue)
+    viewer = access.viewer_for(state, accounts, caller, venue)
     rows = state.games.all().under(venue).reversed()
     Page(rows.page(wanted.from, wanted.limit, ((_, id), row) => view(id, viewer.open(row), now)))
   })
 }
 
 fn show(caller: SignedIn<Text>, request: Request, venue: Str, id: Str) -> GameView {
-  now = Clock.now()
+  (now, accounts) = (Clock.now(), database.members())
   database.read(request, state => {
-    view(id, access.viewer_for(state, caller, venue).game(state, id), now)
+    view(id, access.viewer_for(state, accounts, caller, venue).game(state, id), now)
   })
 }
 

@@ -12,6 +12,8 @@ import server/private_rows
 import server/saved_state
 import ./access
 import ./accounts
+import ./board
+import ./displays
 import ./games
 import ./presets
 import ./state { database }
@@ -25,6 +27,8 @@ fn add_routes(edit router: http.Router<Text>) {
   venues.add_routes(edit router)
   presets.add_routes(edit router)
   games.add_routes(edit router)
+  displays.add_routes(edit router)
+  board.add_routes(edit router)
   router.health("/healthz", () => true)
 }
 

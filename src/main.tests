@@ -4,7 +4,10 @@ import server/request_search
 import server/scenarios
 import ./preset { Overtime, Preset }
 import ./samples { hockey }
-import ./scenes { add_game, add_preset, add_venue, save_preset, log_in, sign_up, with_server }
+import ./scenes {
+  add_game, as_display, register_display, add_preset, add_venue, save_preset, log_in, sign_up,
+  with_server,
+}
 
 with scenarios
 
@@ -22,7 +25,17 @@ fn set_up_customer(name: Str) -> Customer {
     if sudden_death { _ = owner.post("{game}/call-off", "") }
   }
 
-  Customer { people: [owner], leavers: [(spare, spare.new_request("POST", "/logout", ""))] }
+  display = as_display(name, register_display(owner, venue, "{name}'s board"))
+  retired = register_display(owner, venue, "{name}'s old board")
+  revoke = owner.new_request("DELETE", "{venue}/displays/{retired.text_at("id")}", "")
+  Customer {
+    people: [owner, display],
+    refused: [(display, "POST PUT DELETE /venues/*"), (display, "GET /venues/:venue/displays")],
+    leavers: [
+      (spare, spare.new_request("POST", "/logout", "")),
+      (as_display("{name}-old", retired), revoke),
+    ],
+  }
 }
 
 test "each route keeps venues apart" {

@@ -12,24 +12,29 @@ import ./state { database }
 const max_presets_per_venue = 1_000
 
 pub fn add_routes(edit router: http.Router<Text>) {
-  router.read("GET /venues/:venue/presets", list)
-  router.read("GET /venues/:venue/presets/:id", show)
+  router.with(access.displays_too, group => {
+    group.read("GET /venues/:venue/presets", list)
+    group.read("GET /venues/:venue/presets/:id", show)
+  })
+
   router.write("POST /venues/:venue/presets", create)
   router.write("PUT /venues/:venue/presets/:id", save)
   router.write("DELETE /venues/:venue/presets/:id", delete)
 }
 
 fn list(caller: SignedIn<Text>, request: Request, venue: Str, wanted: Wanted) -> Page<PresetView> {
+  accounts = database.members()
   database.read(request, state => {
-    viewer = access.viewer_for(state, caller, venue)
+    viewer = access.viewer_for(state, accounts, caller, venue)
     rows = state.presets.all().under(venue)
     Page(rows.page(wanted.from, wanted.limit, ((_, id), row) => PresetView(id, viewer.open(row))))
   })
 }
 
 fn show(caller: SignedIn<Text>, request: Request, venue: Str, id: Str) -> PresetView {
+  accounts = database.members()
   database.read(request, state => {
-    PresetView(id, access.viewer_for(state, caller, venue).preset(state, id))
+    PresetView(id, access.viewer_for(state, accounts, caller, venue).preset(state, id))
   })
 }
 

@@ -67,3 +67,13 @@ pub fn Rink.play_periods(self, count: Int) {
     scenarios.move_clock(1h)
   }
 }
+
+pub fn register_display(operator: TestClient, venue: Str, name: Str = "North wall") -> Reply {
+  operator.post("{venue}/displays", json.object().put("name", name).finish())
+}
+
+pub fn as_display(name: Str, registered: Reply) -> TestClient {
+  as_user("{name}-display").with_header("authorization", "Bearer {registered.text_at("key")}")
+}
+
+pub fn Rink.add_display(self) -> TestClient { as_display("rink", register_display(@ann, @venue)) }

@@ -20,10 +20,11 @@ data NewVenue is Json { name: Name }
 data VenueView is Json { id: Text, name: Text }
 
 fn list(caller: SignedIn<Text>, request: Request, wanted: Wanted) -> Page<VenueView> {
+  accounts = database.members()
   database.read(request, state => {
     rows = state.operators.all_with_key(it => it.member, caller.id)
     Page(rows.page(wanted.from, wanted.limit, ((id, _), _) => {
-      VenueView { id, name: access.viewer_for(state, caller, id).venue(state).name }
+      VenueView { id, name: access.viewer_for(state, accounts, caller, id).venue(state).name }
     }))
   })
 }

@@ -70,8 +70,7 @@ fn create(caller: SignedIn<Text>, request: Request, venue: Str, new: NewGame) ->
     }
 
     id = tx.new_id()
-    state.games.insert((venue, id), Private(venue, saved))
-    state.venues.put(venue, Private(venue, Venue { ..viewer.venue(state), current_game: id }))
+    save_current(edit state, viewer, id, saved)
     Created(view(id, saved, tx.now)).respond()
   })
 }
@@ -84,10 +83,7 @@ fn delete(caller: SignedIn<Text>, request: Request, venue: Str, id: Str) -> Resp
     }
 
     state.games.remove((venue, id))
-    if viewer.venue(state).current_game == id {
-      state.venues.put(venue, Private(venue, Venue { ..viewer.venue(state), current_game: none }))
-    }
-
+    if viewer.venue(state).current_game == id { update_board(edit state, viewer, none) }
     http.empty(204)
   })
 }
@@ -143,7 +139,7 @@ pub fn pass_on_edit(
   (id, current) = viewer.current_game(state) else return
   if current.preset_id != preset_id { return }
   saved = SavedGame { ..current, game: current.game.with_version(version, now) }
-  state.games.put((viewer.venue_id(), id), Private(viewer.venue_id(), saved))
+  save_current(edit state, viewer, id, saved)
 }
 
 fn act(caller: SignedIn<Text>, request: Request, venue: Str, id: Str, action: Action) -> Response {
@@ -153,9 +149,21 @@ fn act(caller: SignedIn<Text>, request: Request, venue: Str, id: Str, action: Ac
     if viewer.venue(state).current_game != id { fail error.conflict(code: "not_the_current_game") }
     game = before.game.after(action, tx.now) catch refusal { fail conflict_for(refusal) }
     saved = SavedGame { ..before, game }
-    state.games.put((venue, id), Private(venue, saved))
+    save_current(edit state, viewer, id, saved)
     http.json_of(200, view(id, saved, tx.now))
   })
+}
+
+fn save_current(edit state: State, viewer: Viewer, id: Str, saved: SavedGame) {
+  state.games.put((viewer.venue_id(), id), Private(viewer.venue_id(), saved))
+  update_board(edit state, viewer, id)
+}
+
+// This wakes the venue's displays.
+fn update_board(edit state: State, viewer: Viewer, current_game: Str?) {
+  venue = viewer.venue(state)
+  updated = Venue { ..venue, current_game, board_revision: venue.board_revision + 1 }
+  state.venues.put(viewer.venue_id(), Private(viewer.venue_id(), updated))
 }
 
 fn conflict_for(refusal: Refusal) -> error.Error {

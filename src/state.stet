@@ -6,7 +6,8 @@ import ./game { Game }
 import ./name { Name }
 import ./preset { Version }
 
-pub data Venue { name: Name, creator: Text, current_game: Text? = none }
+// `board_revision` rises with each saved change to what the venue's displays show.
+pub data Venue { name: Name, creator: Text, current_game: Text? = none, board_revision: Int = 0 }
 
 pub data VenueIndexes { creator: store.Index<Text> }
 

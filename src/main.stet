@@ -3,10 +3,12 @@
 
 import cores
 import settings
+import smtp
 import system
 import server/auth
 import server/config
 import server/http
+import server/mail
 import server/members
 import server/private_rows
 import server/saved_state
@@ -15,6 +17,7 @@ import ./accounts
 import ./board
 import ./displays
 import ./games
+import ./mailing
 import ./presets
 import ./state { database }
 import ./venues
@@ -22,13 +25,14 @@ import ./venues
 // A venue's rows can only be read through access.stet, whose claims say whom it lets in.
 claim never uses private_rows.read_as except [access.viewer_for, access.writer_for]
 
-fn add_routes(edit router: http.Router<Text>) {
+fn add_routes(edit router: http.Router<Text>, mail_sender: smtp.Address) {
   accounts.add_routes(edit router)
   venues.add_routes(edit router)
   presets.add_routes(edit router)
   games.add_routes(edit router)
   displays.add_routes(edit router)
   board.add_routes(edit router)
+  mailing.add_senders(edit router, mail_sender)
   router.health("/healthz", () => true)
 }
 
@@ -45,17 +49,23 @@ fn main() {
 
   // Check the settings first, since opening the data may upgrade it, and that can't be undone.
   http_config.validate(host)
-  with saved_state.Store = database.open() {
+  mail_sender = mailing.sender_from_settings()
+  _ = mailing.relay_from_settings()
+
+  store_options = saved_state.Options { members: members.Options { names: :emails } }
+  with saved_state.Store = database.open(store_options) {
     cores.each(config.core_count(port), _ => {
-      http.serve(
-        host,
-        port,
-        http_config,
-        sign_in,
-        http.coded_errors,
-        add_routes,
-        store: database.upkeep(),
-      )
+      with mail.Transport = mailing.relay_from_settings() {
+        http.serve(
+          host,
+          port,
+          http_config,
+          sign_in,
+          http.coded_errors,
+          router => add_routes(edit router, mail_sender),
+          store: database.upkeep(),
+        )
+      }
     })
   }
 }

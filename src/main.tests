@@ -5,14 +5,16 @@ import server/scenarios
 import ./preset { Overtime, Preset }
 import ./samples { hockey }
 import ./scenes {
-  add_game, as_display, register_display, add_preset, add_venue, save_preset, log_in, sign_up,
-  with_server,
+  add_game, as_display, register_display, add_preset, add_venue, save_preset, log_in, mailed_code,
+  reset, sign_up, with_server,
 }
 
 with scenarios
 
 fn set_up_customer(name: Str) -> Customer {
-  (owner, spare) = (sign_up(name), log_in(name))
+  _ = sign_up(name)
+  _ = reset(mailed_code("/forgot", name), "{name} password")
+  (owner, spare) = (log_in(name), log_in(name))
   venue = add_venue(owner, "{name}'s rink")
   for sudden_death in [true, false] {
     overtime = Overtime { seconds: 5, break_seconds: 5, sudden_death }

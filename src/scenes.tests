@@ -4,15 +4,47 @@ import server/scenarios { Reply, TestClient, anonymous, as_user }
 import ./main
 import ./preset { Preset }
 
-pub fn with_server(scene: fn()) { scenarios.run(main.main, scene) }
+pub fn with_server(scene: fn()) {
+  settings = ["SMTP={scenarios.mail_relay_address("smtp")}", "MAIL_FROM=club@example.com"]
+  scenarios.run(main.main, settings: settings, scene)
+}
+
+pub fn address_of(name: Str) -> Text { "{name}@example.com" }
 
 pub fn sign_up(name: Str) -> TestClient {
-  as_user(name).with_login(anonymous().post("/join", "name={name}&password={name}+password", :form))
+  body = json.object().put("name", address_of(name)).put("password", "{name} password").finish()
+  as_user(name).with_login(anonymous().post("/join", body))
+}
+
+pub fn try_password(name: Str, password: Str) -> Reply {
+  body = json.object().put("name", address_of(name)).put("password", password).finish()
+  anonymous().post("/login", body)
 }
 
 pub fn log_in(name: Str) -> TestClient {
-  as_user(name)
-    .with_login(anonymous().post("/login", "name={name}&password={name}+password", :form))
+  as_user(name).with_login(try_password(name, "{name} password"))
+}
+
+// Asks the route at `path` to mail this person a code.
+pub fn ask_for_code(path: Str, name: Str) -> Reply {
+  anonymous().post(path, json.object().put("name", address_of(name)).finish())
+}
+
+pub fn code_in(mails: [scenarios.OutgoingCall]) -> Text {
+  (_, code) = scenarios.last_as_reply(mails).body.cut_text("Code: ")
+  (code else panic("the mail has no code")).trim()
+}
+
+pub fn mailed_code(path: Str, name: Str) -> Text {
+  since = scenarios.checkpoint()
+  to_them = "MAIL {address_of(name)}"
+  expect ask_for_code(path, name).status() == 202
+  expect scenarios.becomes_true(20s, () => not since.outgoing_calls(to_them).is_empty())
+  code_in(since.outgoing_calls(to_them))
+}
+
+pub fn reset(code: Str, password: Str) -> Reply {
+  anonymous().post("/reset", json.object().put("code", code).put("password", password).finish())
 }
 
 // Returns the new venue's path.

@@ -5,10 +5,22 @@ import server/scenarios {
 }
 import ./samples { hockey }
 import ./scenes {
-  ask_for_code, code_in, mailed_code, open_rink, reset, sign_up, try_password, with_server,
+  ask_for_code, code_in, try_joining, mailed_code, open_rink, reset, sign_up, try_password,
+  with_server,
 }
 
 with scenarios
+
+test "joining needs the code that was mailed to that address" {
+  with_server(() => {
+    (anns, bos) = (mailed_code("/join-code", "ann"), mailed_code("/join-code", "bo"))
+    expect try_joining("ann", bos).status() == 403
+    expect try_joining("ann", anns).status() == 201
+
+    // Only the address's owner can learn that it has an account.
+    expect try_joining("ann", bos).status() == 403 and try_joining("ann", anns).status() == 409
+  })
+}
 
 test "a reset replaces the password and ends old sessions, and the displays keep working" {
   with_server(() => {

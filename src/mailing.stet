@@ -1,7 +1,9 @@
 // The club's mail relay, and the mails that are sent through it.
 import settings
 import smtp
+import server/email_codes
 import server/http
+import server/jobs
 import server/mail
 import server/password_reset
 import ./state { database }
@@ -18,6 +20,10 @@ pub fn relay_from_settings() -> mail.Relay {
 
 pub fn add_senders(edit router: http.Router<Text>, sender: smtp.Address) {
   router.background(() => {
+    email_codes.send_codes(database, (address, code) => send_join_code(sender, address, code))
+  })
+
+  router.background(() => {
     password_reset.mail_codes(
       sender.as_str(),
       database,
@@ -25,6 +31,17 @@ pub fn add_senders(edit router: http.Router<Text>, sender: smtp.Address) {
       subject: "Reset your scoreboard password",
     )
   })
+}
+
+fn send_join_code(sender: smtp.Address, address: smtp.Address, code: Str) {
+  message = smtp.Mail {
+    sender: smtp.Mailbox { name: "", address: sender },
+    to: [smtp.Mailbox { name: "", address }],
+    subject: "Confirm your address",
+    text: "Use this code within an hour to create your scoreboard account.\n\nCode: {code}",
+  }
+
+  jobs.require_sent(mail.try_send("", message))
 }
 
 fn reset_text(code: Str) -> Text {

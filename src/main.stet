@@ -52,7 +52,7 @@ fn main() {
   mail_sender = mailing.sender_from_settings()
   _ = mailing.relay_from_settings()
 
-  store_options = saved_state.Options { members: members.Options { names: :emails } }
+  store_options = saved_state.Options { members: members.Options { names: :confirmed_emails } }
   with saved_state.Store = database.open(store_options) {
     cores.each(config.core_count(port), _ => {
       with mail.Transport = mailing.relay_from_settings() {

@@ -11,9 +11,13 @@ pub fn with_server(scene: fn()) {
 
 pub fn address_of(name: Str) -> Text { "{name}@example.com" }
 
+pub fn try_joining(name: Str, code: Str) -> Reply {
+  body = json.object().put("name", address_of(name)).put("password", "{name} password")
+  anonymous().post("/join", body.put("code", code).finish())
+}
+
 pub fn sign_up(name: Str) -> TestClient {
-  body = json.object().put("name", address_of(name)).put("password", "{name} password").finish()
-  as_user(name).with_login(anonymous().post("/join", body))
+  as_user(name).with_login(try_joining(name, mailed_code("/join-code", name)))
 }
 
 pub fn try_password(name: Str, password: Str) -> Reply {

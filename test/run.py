@@ -45,7 +45,9 @@ def call(token, method, path, body=None, status=200):
 
 
 def join_and_recover_password():
-    call(None, "POST", "/join", {"name": EMAIL, "password": "a forgotten password"})
+    call(None, "POST", "/join-code", {"name": EMAIL}, 202)
+    form = {"name": EMAIL, "password": "a forgotten password", "code": codes.get(timeout=30)}
+    call(None, "POST", "/join", form, 201)
     call(None, "POST", "/forgot", {"name": EMAIL}, 202)
     password = "a new long password"
     call(None, "POST", "/reset", {"code": codes.get(timeout=30), "password": password}, 204)

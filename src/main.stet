@@ -18,6 +18,7 @@ import ./board
 import ./displays
 import ./games
 import ./mailing
+import ./operators
 import ./presets
 import ./state { database }
 import ./venues
@@ -28,6 +29,7 @@ claim never uses private_rows.read_as except [access.viewer_for, access.writer_f
 fn add_routes(edit router: http.Router<Text>, mail_sender: smtp.Address) {
   accounts.add_routes(edit router)
   venues.add_routes(edit router)
+  operators.add_routes(edit router)
   presets.add_routes(edit router)
   games.add_routes(edit router)
   displays.add_routes(edit router)

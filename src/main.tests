@@ -5,8 +5,8 @@ import server/scenarios
 import ./preset { Overtime, Preset }
 import ./samples { hockey }
 import ./scenes {
-  add_game, as_display, register_display, add_preset, add_venue, save_preset, log_in, mailed_code,
-  reset, sign_up, with_server,
+  add_game, add_operator, as_display, register_display, add_preset, add_venue, save_preset, log_in,
+  mailed_code, reset, sign_up, with_server,
 }
 
 with scenarios
@@ -30,12 +30,19 @@ fn set_up_customer(name: Str) -> Customer {
   display = as_display(name, register_display(owner, venue, "{name}'s board"))
   retired = register_display(owner, venue, "{name}'s old board")
   revoke = owner.new_request("DELETE", "{venue}/displays/{retired.text_at("id")}", "")
+  helper = sign_up("{name}-helper")
+  helper_id = add_operator(owner, venue, "{name}-helper").text_at("id")
   Customer {
     people: [owner, display],
-    refused: [(display, "POST PUT DELETE /venues/*"), (display, "GET /venues/:venue/displays")],
+    refused: [
+      (display, "POST PUT DELETE /venues/*"),
+      (display, "GET /venues/:venue/displays"),
+      (display, "GET /venues/:venue/operators"),
+    ],
     leavers: [
       (spare, spare.new_request("POST", "/logout", "")),
       (as_display("{name}-old", retired), revoke),
+      (helper, owner.new_request("DELETE", "{venue}/operators/{helper_id}", "")),
     ],
   }
 }

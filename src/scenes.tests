@@ -113,3 +113,7 @@ pub fn as_display(name: Str, registered: Reply) -> TestClient {
 }
 
 pub fn Rink.add_display(self) -> TestClient { as_display("rink", register_display(@ann, @venue)) }
+
+pub fn add_operator(operator: TestClient, venue: Str, name: Str) -> Reply {
+  operator.post("{venue}/operators", json.object().put("name", address_of(name)).finish())
+}

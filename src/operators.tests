@@ -1,0 +1,44 @@
+import tasks
+import server/scenarios
+import ./samples { hockey, soccer }
+import ./scenes {
+  add_operator, as_display, open_rink, register_display, save_preset, sign_up, with_server,
+}
+
+with scenarios
+
+test "a volunteer shares the venue from when they're added until they're removed" {
+  with_server(() => {
+    rink = open_rink(hockey)
+    expect add_operator(rink.ann, rink.venue, "bo").contains("no_such_account")
+    bo = sign_up("bo")
+    expect add_operator(bo, rink.venue, "bo").status() == 404
+
+    id = add_operator(rink.ann, rink.venue, "bo").text_at("id")
+    expect add_operator(rink.ann, rink.venue, "bo").contains("already_an_operator")
+    expect bo.get("{rink.venue}/operators").int_at("items.size") == 2
+    expect save_preset(bo, rink.venue, rink.preset_id, soccer).status() == 200
+    display = as_display("bo", register_display(bo, rink.venue))
+    live = bo.stream("{rink.venue}/board/events")
+
+    expect rink.ann.delete("{rink.venue}/operators/{id}").status() == 204
+    expect live.wait_for_close(2s) == 1000
+    expect bo.get(rink.game).status() == 404 and bo.get("/venues").int_at("items.size") == 0
+    expect save_preset(bo, rink.venue, rink.preset_id, hockey).status() == 404
+    expect display.get("/board").status() == 200
+  })
+}
+
+test "when the last two operators leave at once, one has to stay" {
+  with_server(() => {
+    rink = open_rink(hockey)
+    anns_id = rink.ann.get("{rink.venue}/operators").text_at("items.0.id")
+    bo = sign_up("bo")
+    leavers = [(rink.ann, anns_id), (bo, add_operator(rink.ann, rink.venue, "bo").text_at("id"))]
+    statuses = simulate(only: [], () => {
+      tasks.map_index(2, i => leavers[i].0.delete("{rink.venue}/operators/{leavers[i].1}").status())
+    })
+
+    expect statuses.sorted() == [204, 409]
+  })
+}

@@ -93,6 +93,17 @@ fn decide(take last: Ended, take latest: Version, score: Score) -> Game {
 pub fn Game.at(self, now: Moment) -> Game {
   claim result.score == @score and result.latest == @latest
   claim if result.phase is :playing(_) { result.phase == @phase }
+  claim if @phase is not :playing(_) { result.phase == @phase }
+
+  // A running period ends exactly when all of its time has been played.
+  claim if @phase is :playing(period) and period.running_since is not none {
+    (result.phase is :playing(_)) == (period.elapsed(now) < period.length())
+  }
+
+  // When regulation ends level, and the preset has overtime, the game isn't over.
+  claim if @phase is :playing(period) and period.stage is :regulation(_) and result.is_over() {
+    @latest.preset.overtime is none or @score.home != @score.away
+  }
 
   :playing(period) = @phase else return self
   ran_out_at = period.ran_out_at(now) else return self

@@ -1,0 +1,139 @@
+// Compares the scoreboard with a plain one that ticks once a second, as a clock on the wall would.
+import ./game { Action, Side }
+import ./preset { Direction, Overtime, Preset }
+
+// Everything is tiny, so that a few steps get through a whole game.
+type Few = Int where 1 <= it <= 3
+type Extra = no_overtime | timed | sudden_death
+data Rules { periods: Few, seconds: Few, direction: Direction, extra: Extra }
+
+// Overtime lasts a second longer than a period. The break after period n lasts n seconds, and the
+// one before overtime lasts 4.
+fn Rules.preset(self) -> Preset {
+  overtime = Overtime {
+    seconds: @seconds + 1,
+    break_seconds: 4,
+    sudden_death: @extra is :sudden_death,
+  }
+
+  breaks: List<preset.BreakSeconds> = [1, 2]
+  Preset {
+    name: "Tiny",
+    periods: @periods,
+    period_seconds: @seconds,
+    direction: @direction,
+    break_seconds: breaks[..@periods - 1],
+    overtime: if @extra is :no_overtime { none } else { overtime },
+  }
+}
+
+type Step = begin | begin_and_wait(Few) | stop | start | goal(Side) | wait(Few) | save(Rules)
+
+data Model {
+  saved: Rules,
+  in_play: Rules,
+  status: Status = :not_started,
+  period: Int = 0,
+  is_overtime: Bool = false,
+  seconds: Int = 0,  // into the period or the break
+  lead: Int = 0,
+}
+
+fn Model.is_in_period(self) -> Bool { @status is :running | :stopped }
+
+fn Model.length(self) -> Int {
+  @in_play.seconds + if @is_overtime { 1 } else { 0 }
+}
+
+fn Model.finish_if_nothing_follows(edit self) {
+  has_overtime = @saved.extra is not :no_overtime and @lead == 0
+  if @status is :on_break and (@is_overtime or (@period >= @saved.periods and not has_overtime)) {
+    @status = :finished
+  }
+}
+
+fn Model.begin(edit self) {
+  if @status is not :not_started | :on_break { return }
+  @is_overtime = @period >= @saved.periods
+  @period += 1
+  @in_play = @saved
+  @seconds = 0
+  @status = :running
+}
+
+fn Model.tick(edit self) {
+  if @status is :running | :on_break { @seconds += 1 }
+  if @status is :running and @seconds == @length() {
+    @status = :on_break
+    @seconds = 0
+    @finish_if_nothing_follows()
+  }
+}
+
+fn Model.apply(edit self, step: Step) {
+  match step {
+    :begin | :begin_and_wait(_) => @begin()
+    :stop => if @is_in_period() { @status = :stopped }
+    :start => if @is_in_period() { @status = :running }
+    :goal(side) => if @status is not :not_started | :finished {
+      @lead += if side is :home { 1 } else { -1 }
+      if @is_overtime and @in_play.extra is :sudden_death { @status = :finished }
+    }
+    :wait(_) => {}
+    :save(rules) => @saved = rules
+  }
+
+  @finish_if_nothing_follows()
+}
+
+fn Model.check(self, shown: GameView) {
+  expect shown.status == @status and shown.score.home - shown.score.away == @lead
+  is_waiting = @status is :not_started | :on_break
+  expect shown.preset.rules == if is_waiting { @saved.preset() } else { @in_play.preset() }
+  if @is_in_period() {
+    clock = if @in_play.direction is :up { @seconds } else { @length() - @seconds }
+    expect shown.period?.clock_ms == clock * 1000
+    expect shown.period?.number == if @is_overtime { none } else { some(@period) }
+    expect (shown.pending_preset else shown.preset).rules == @saved.preset()
+  }
+
+  break_length = if @period < @saved.periods { @period } else { 4 }
+  break_left = max(break_length - @seconds, 0) * 1000
+  expect shown.break_left_ms == if @status is :on_break { some(break_left) } else { none }
+}
+
+fn game_after(game: Game, step: Step, now: Moment) -> Game {
+  action: Action = match step {
+    :begin | :begin_and_wait(_) => :begin_period
+    :stop => :stop_clock
+    :start => :start_clock
+    :goal(side) => :score(side, 1)
+    :wait(_) => return game
+    :save(rules) => {
+      return game.with_version(
+        Version { number: game.latest.number + 1, preset: rules.preset() },
+        now,
+      )
+    }
+  }
+
+  // A refusal leaves the game as it was, and the comparison notices if the model went on.
+  game.after(action, now) catch _ { game }
+}
+
+test "the scoreboard agrees with one that ticks" (first: Rules, steps: List<Step>) {
+  var model = Model { saved: first, in_play: first }, now = Moment.epoch()
+  var played = Game(Version { number: 1, preset: first.preset() })
+  for step in steps {
+    model.apply(step)
+    played = game_after(played, step, now)
+    model.check(GameView("game", "preset", played, now))
+
+    :wait(seconds) | :begin_and_wait(seconds) = step else continue
+    for _ in 0..seconds {
+      model.tick()
+      now += 1s
+      model.check(GameView("game", "preset", played, now))
+    }
+  }
+}

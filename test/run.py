@@ -7,8 +7,18 @@ import queue
 import re
 import subprocess
 import threading
+from concurrent.futures import ThreadPoolExecutor
 
 EMAIL = "ann@example.com"
+DAY = 86_400
+LARGEST = {
+    "name": "🏒" * 100,
+    "periods": 100,
+    "period_seconds": DAY,
+    "direction": "down",
+    "break_seconds": [DAY] * 99,
+    "overtime": {"seconds": DAY, "break_seconds": DAY, "sudden_death": True},
+}
 codes = queue.Queue()
 
 
@@ -54,10 +64,68 @@ def join_and_recover_password():
     return call(None, "POST", "/login", {"name": EMAIL, "password": password})["token"]
 
 
+def count_items(token, path):
+    count, cursor = 0, ""
+    while cursor is not None:
+        page = call(token, "GET", f"{path}?limit=200&from={cursor}")
+        count, cursor = count + len(page["items"]), page["next"]
+    return count
+
+
+def wait_for_change(stream):
+    assert any(b"changed" in line for line in stream), "the stream ended"
+
+
+def fill(token, path, body, limit):
+    """Posts until the venue is full, and returns what was made."""
+    with ThreadPoolExecutor(8) as pool:
+        made = list(pool.map(lambda _: call(token, "POST", path, body, 201), range(limit)))
+    call(token, "POST", path, body, 409)
+    return made
+
+
+def play_games(token, venue, preset_id, count):
+    """Plays all but the last to an end, and returns that one's path."""
+    game = None
+    for _ in range(count):
+        if game:
+            call(token, "POST", f"{game}/call-off")
+        made = call(token, "POST", f"{venue}/games", {"preset_id": preset_id}, 201)
+        game = f"{venue}/games/{made['id']}"
+    return game
+
+
 server = start()
 try:
     ann = join_and_recover_password()
-    call(ann, "POST", "/venues", {"name": "Rink"}, 201)
+    venue = "/venues/" + call(ann, "POST", "/venues", {"name": "Rink"}, 201)["id"]
+    keys = [display["key"] for display in fill(ann, f"{venue}/displays", {"name": "Wall"}, 100)]
+    preset_id = fill(ann, f"{venue}/presets", LARGEST, 1_000)[0]["id"]
+    game = play_games(ann, venue, preset_id, 10_000)
+    call(ann, "POST", f"{game}/begin-period")
+
+    # Every display hears of a mid-game edit, which waits for the break.
+    streams = [send(key, "GET", "/board/events") for key in keys]
+    for stream in streams:
+        wait_for_change(stream)
+    call(ann, "PUT", f"{venue}/presets/{preset_id}", {**LARGEST, "period_seconds": 60})
+    for stream in streams:
+        wait_for_change(stream)
+
+    # It's all really on the disk.
+    server.kill()
+    server.wait()
+    server = start()
+    shown = call(keys[0], "GET", "/board")["game"]
+    assert shown["status"] == "running" and shown["preset"]["rules"] == LARGEST
+    assert shown["pending_preset"]["rules"]["period_seconds"] == 60
+    assert count_items(keys[0], f"{venue}/presets") == 1_000
+    assert count_items(keys[0], f"{venue}/games") == 10_000
+
+    call(ann, "POST", f"{game}/call-off")
+    refusal = call(ann, "POST", f"{venue}/games", {"preset_id": preset_id}, 409)
+    assert "too_many_games" in json.dumps(refusal)
+
     server.terminate()
     assert server.wait(timeout=30) == 0
 finally:

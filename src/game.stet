@@ -95,6 +95,10 @@ pub fn Game.at(self, now: Moment) -> Game {
   claim if result.phase is :playing(_) { result.phase == @phase }
   claim if @phase is not :playing(_) { result.phase == @phase }
 
+  claim if @phase is :playing(period) and result.phase is :on_break(last) | :finished(last) {
+    last.period.version == period.version and last.period.stage == period.stage
+  }
+
   // A running period ends exactly when all of its time has been played.
   claim if @phase is :playing(period) and period.running_since is not none {
     (result.phase is :playing(_)) == (period.elapsed(now) < period.length())
@@ -138,6 +142,21 @@ pub fn Game.after(self, action: Action, now: Moment) -> Game {
       period.version == earlier.version and period.stage == earlier.stage
     } else {
       action is :begin_period and period.version == @latest and period.elapsed(now) == 0s
+    }
+  }
+
+  claim if succeeds
+      and before.phase is :playing(period)
+      and result.phase is :on_break(last) | :finished(last) {
+    last.period.version == period.version and last.period.stage == period.stage
+  }
+
+  // No regulation period is skipped or played twice.
+  claim if succeeds and result.phase is :playing(period) and period.stage is :regulation(number) {
+    match before.phase {
+      :not_started => number == 1
+      :on_break(last) => last.period.stage is :regulation(previous) and number == previous + 1
+      else => before.phase is :playing(_)
     }
   }
 

@@ -22,3 +22,28 @@
 5. A display's key reads only its own venue's presets and games, and changes nothing.
 6. Only a venue's operators can change its presets and games.
 7. Only someone who can read my mail can reset my password, and each code works once.
+
+## Other rules
+- A period ends by itself when its time runs out. The next begins only when an operator says so,
+  however much of the break is left.
+- A stopped clock is still within its period, so an edit goes on waiting.
+- An edit before the game or during a break takes effect at once. If it leaves no more periods than
+  have been played, regulation is over, and the game finishes unless it's level and has overtime.
+- Of two edits to a preset, the later replaces the earlier. Deleting a preset doesn't affect a game.
+- Points can be added during a break, for a score on the horn. Once the game has finished only a
+  correction is accepted, and one that leaves regulation level gives the game its overtime.
+- A game has to be finished or called off before it's replaced or deleted. Once replaced, it can't
+  be changed.
+- A display hears that a period has run out within about a second.
+- Anyone who confirms an address can join and create venues. Accounts and venues can't be deleted.
+- A mailed code lasts an hour. A reset ends the operator's sessions, and no second reset mail is
+  sent within ten minutes of an unused one.
+- A display's key works until it's revoked, even if the operator who registered it resets their
+  password or is removed. The list of displays says who registered each.
+- Any operator can add or remove any other, but a venue's last one can't leave. Adding someone
+  doesn't ask them, and tells the operator whether that address has an account.
+- Another venue's routes get 404. A display's key gets 401 from a route that isn't for displays.
+- A name has up to 100 characters. A preset has up to 100 periods, and a period or a break lasts up
+  to a day. A side has up to 1,000,000 points.
+- An operator can create 100 venues. A venue can have 1,000 operators, 100 displays, 1,000 presets
+  and 10,000 games. Past those, a request gets 409.

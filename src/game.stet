@@ -104,6 +104,17 @@ pub fn Game.at(self, now: Moment) -> Game {
     (result.phase is :playing(_)) == (period.elapsed(now) < period.length())
   }
 
+  // A stopped one never ends by itself, and time alone doesn't call a game off.
+  claim if @phase is :playing(period) and period.running_since is none { result.phase == @phase }
+  claim if @phase is :playing(_) { result.phase is :playing(_) | :on_break(_) | :finished(_) }
+
+  // Its end is dated to when its time ran out, however much later anyone looks.
+  claim if @phase is :playing(period) and result.phase is :on_break(last) | :finished(last) {
+    if period.running_since is some(since) and period.played < period.length() {
+      period.played + (last.at - since) == period.length()
+    }
+  }
+
   // When regulation ends level, and the preset has overtime, the game isn't over.
   claim if @phase is :playing(period) and period.stage is :regulation(_) and result.is_over() {
     @latest.preset.overtime is none or @score.home != @score.away
@@ -151,6 +162,33 @@ pub fn Game.after(self, action: Action, now: Moment) -> Game {
     last.period.version == period.version and last.period.stage == period.stage
   }
 
+  // No action winds the clock on or back, even one that ends the period.
+  claim if succeeds and before.phase is :playing(earlier) {
+    match result.phase {
+      :playing(period) => period.elapsed(now) == earlier.elapsed(now)
+      :finished(last) => every later: Moment { last.period.elapsed(later) == earlier.elapsed(now) }
+      else => action is :call_off
+    }
+  }
+
+  // From then on it keeps real time if it was started, and stands still if it was stopped.
+  claim if succeeds and result.phase is :playing(period) {
+    match action {
+      :begin_period | :start_clock => every later: Moment {
+        if later >= now {
+          period.elapsed(later) == min(period.elapsed(now) + (later - now), period.length())
+        }
+      }
+      :stop_clock => every later: Moment { period.elapsed(later) == period.elapsed(now) }
+      :score(_, _) | :correct(_) | :call_off => result.phase == before.phase
+    }
+  }
+
+  // The clock can be started and stopped throughout a period, and only then.
+  claim if action is :start_clock | :stop_clock {
+    succeeds == (before.phase is :playing(_)) and (fails or result.phase is :playing(_))
+  }
+
   // No regulation period is skipped or played twice.
   claim if succeeds and result.phase is :playing(period) and period.stage is :regulation(number) {
     match before.phase {
@@ -179,6 +217,11 @@ pub fn Game.after(self, action: Action, now: Moment) -> Game {
     if before.score.home + points <= 1_000_000 {
       succeeds and result.phase is :finished(_) and result.score.home != result.score.away
     }
+  }
+
+  // Nothing else ends a period early, unless the game is called off.
+  claim if succeeds and before.phase is :playing(period) and result.phase is :finished(_) {
+    period.is_sudden_death() and result.score.home != result.score.away
   }
 
   // Nothing restarts a game whose overtime has ended.

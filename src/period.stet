@@ -62,6 +62,13 @@ pub fn Period.ran_out_at(self, now: Moment) -> Moment? {
 }
 
 pub fn Period.started(self, now: Moment) -> Period {
+  // It goes on from where it stood, and counts all the time that passes until the period is over.
+  claim every later: Moment {
+    if later >= now {
+      result.elapsed(later) == min(@elapsed(now) + (later - now), @length())
+    }
+  }
+
   Period { ..self, played: @elapsed(now), running_since: now }
 }
 

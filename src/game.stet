@@ -49,7 +49,12 @@ pub type Game {
 
 pub Game is store.Row
 
-pub fn Game.new(take version: Version) -> Game { Game { latest: version } }
+pub fn Game.new(take version: Version) -> Game {
+  claim result.latest == version and result.phase is :not_started
+  claim result.score.home == 0 and result.score.away == 0
+
+  Game { latest: version }
+}
 
 pub fn Game.is_over(self) -> Bool { @phase is :finished(_) | :called_off }
 
@@ -210,12 +215,36 @@ pub fn Game.after(self, action: Action, now: Moment) -> Game {
       and number >= period.version.preset.periods
   }
 
-  // In sudden death the first score is counted, and ends the game.
+  // Points go to the side that scored them, a correction sets the score, and nothing else moves it.
+  claim if succeeds {
+    match action {
+      :score(:home, points) =>
+        result.score.home == @score.home + points and result.score.away == @score.away
+      :score(:away, points) =>
+        result.score.away == @score.away + points and result.score.home == @score.home
+      :correct(score) => result.score == score
+      :begin_period | :stop_clock | :start_clock | :call_off => result.score == @score
+    }
+  }
+
+  // Points are accepted from the first period until the game is over, up to the limit. So is a
+  // correction, and also once the game has finished.
+  claim if action is :score(side, points) {
+    succeeds
+      == (before.phase is :playing(_) | :on_break(_)
+        and points + (if side is :home { @score.home } else { @score.away }) <= 1_000_000)
+  }
+
+  claim if action is :correct(_) { succeeds == (before.phase is not :not_started | :called_off) }
+
+  // In sudden death the first score is counted, and ends the game with its side ahead.
   claim if before.phase is :playing(period)
       and period.is_sudden_death()
-      and action is :score(_, points) {
+      and action is :score(side, points) {
     if before.score.home + points <= 1_000_000 {
-      succeeds and result.phase is :finished(_) and result.score.home != result.score.away
+      succeeds
+        and result.phase is :finished(_)
+        and result.score.home - result.score.away == if side is :home { points } else { -points }
     }
   }
 

@@ -174,3 +174,37 @@ test "an equalizer on the final horn is entered as a correction, and leads to ov
     expect corrected.json_at("period.is_overtime") == "true"
   })
 }
+
+test "the points and the correction that are sent reach the side that they name" {
+  with_server(() => {
+    rink = open_rink(soccer)
+    _ = rink.press("begin-period")
+    for (sent, score) in [
+      (`{"side":"home","points":3}`, `{"home":3,"away":0}`),
+      (`{"side":"away","points":2}`, `{"home":3,"away":2}`),
+      (`{"side":"away"}`, `{"home":3,"away":3}`),
+    ] {
+      expect rink.ann.post("{rink.game}/points", sent).json_at("score") == score
+    }
+
+    for bad in [`{"side":"home","points":0}`, `{"side":"home","points":-1}`, `{"points":1}`] {
+      expect rink.ann.post("{rink.game}/points", bad).status() == 400
+    }
+
+    corrected = `{"home":1,"away":4}`
+    expect rink.ann.put("{rink.game}/score", corrected).status() == 200
+    expect rink.add_display().get("/board").json_at("game.score") == corrected
+  })
+}
+
+test "points that are sent twice with one key count once, even at once or after a crash" {
+  with_server(() => {
+    rink = open_rink(soccer)
+    _ = rink.press("begin-period")
+    goal = rink.ann.with_header("idempotency-key", "the-first-goal")
+      .new_request("POST", "{rink.game}/points", `{"side":"home"}`)
+    _ = simulate(() => tasks.map_index(2, _ => goal.send()))
+    expect goal.send().int_at("score.home") == 1
+    expect rink.look().int_at("score.home") == 1
+  })
+}

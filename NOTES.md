@@ -5,7 +5,8 @@
   has at most one overtime, and is then a draw.
 - **Is the end of the last period a "period break"?** We say yes. An edit saved during the last
   period decides whether another period or overtime follows. One saved after the game has finished
-  doesn't restart it.
+  doesn't reach it, even if a correction then leaves the score level: the rules that the game
+  finished with say whether it has overtime, and how long that lasts.
 - **What does a display show of an edit "as soon as one is saved", if it can't take effect yet?** It
   gets the edit at once as `pending_preset`, beside the preset that the period is played by.
 - **Whose library is it?** A display reads "the presets and games of its own venue", so presets

@@ -132,9 +132,11 @@ pub fn Game.at(self, now: Moment) -> Game {
 
 // The game once an edit of its preset has been saved. During a period the edit only waits in
 // `latest`. During a break it takes effect, and so may end the game by removing what was to follow.
+// A finished game keeps its rules, since they decide whether a correction leads to overtime.
 pub fn Game.with_version(self, take version: Version, now: Moment) -> Game {
   spec before = @at(now)
-  claim result.latest == version and result.score == @score
+  claim result.score == @score
+  claim if before.phase is :finished(_) { result == before } else { result.latest == version }
 
   // An edit doesn't touch the period in progress, begin one, or restart a game that's over.
   claim if before.phase is :on_break(last) {
@@ -144,8 +146,11 @@ pub fn Game.with_version(self, take version: Version, now: Moment) -> Game {
   }
 
   game = @at(now)
-  if game.phase is :on_break(last) { return decide(last, version, game.score) }
-  Game { ..game, latest: version }
+  match game.phase {
+    :on_break(last) => decide(last, version, game.score)
+    :finished(_) => game
+    :not_started | :playing(_) | :called_off => Game { ..game, latest: version }
+  }
 }
 
 pub fn Game.after(self, action: Action, now: Moment) -> Game {

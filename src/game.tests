@@ -136,3 +136,21 @@ test "a correction doesn't restart a sudden death that has ended" {
   play.act(:correct(Score { home: 2, away: 2 }))
   expect play.phase() is :finished(_)
 }
+
+test "a correction is judged by the game's own rules, and not by an edit saved after it finished" {
+  var play = Play(hockey)
+  play.play_periods(2)
+  play.act(:score(:home, 1))
+  play.play_periods(1)
+  play.save(each(Preset { ..hockey, periods: 4, break_seconds: [1, 1, 1] }, soccer))
+  play.act(:correct(Score { home: 1, away: 1 }))
+  expect play.game.next_period()?.stage == :overtime
+}
+
+test "a draw isn't restarted by an edit that adds overtime, even once its score is corrected" {
+  var play = Play(soccer)
+  play.play_periods(2)
+  play.save(Preset { ..soccer, overtime: hockey.overtime })
+  play.act(:correct(Score { home: 1, away: 1 }))
+  expect play.phase() is :finished(_)
+}

@@ -58,6 +58,26 @@ pub fn Game.new(take version: Version) -> Game {
 
 pub fn Game.is_over(self) -> Bool { @phase is :finished(_) | :called_off }
 
+// These say when a game goes on, for the claims. They don't call `stage_after`, so that a slip
+// there can't change the claims along with the code.
+spec fn has_periods_left(last: Ended, preset: Preset) -> Bool {
+  last.period.stage is :regulation(number) and number < preset.periods
+}
+
+spec fn is_owed_overtime(last: Ended, preset: Preset, score: Score) -> Bool {
+  last.period.stage is :regulation(number)
+    and number >= preset.periods
+    and preset.overtime is not none
+    and score.home == score.away
+}
+
+// A game is on a break if there's more to play, and has finished if there isn't.
+spec fn Game.is_rightly_decided(self) -> Bool {
+  :on_break(last) | :finished(last) = @phase else return true
+  (@phase is :on_break(_))
+    == (has_periods_left(last, @latest.preset) or is_owed_overtime(last, @latest.preset, @score))
+}
+
 // What follows a period, or none if the game is then over.
 fn stage_after(last: Stage, preset: Preset, score: Score) -> Stage? {
   :regulation(number) = last else return none
@@ -120,6 +140,8 @@ pub fn Game.at(self, now: Moment) -> Game {
     }
   }
 
+  claim if @phase is :playing(_) { result.is_rightly_decided() }
+
   // When regulation ends level, and the preset has overtime, the game isn't over.
   claim if @phase is :playing(period) and period.stage is :regulation(_) and result.is_over() {
     @latest.preset.overtime is none or @score.home != @score.away
@@ -144,6 +166,8 @@ pub fn Game.with_version(self, take version: Version, now: Moment) -> Game {
   } else {
     result.phase == before.phase
   }
+
+  claim if before.phase is :on_break(_) { result.is_rightly_decided() }
 
   game = @at(now)
   match game.phase {
@@ -219,6 +243,33 @@ pub fn Game.after(self, action: Action, now: Moment) -> Game {
       and last.period.stage is :regulation(number)
       and number >= period.version.preset.periods
   }
+
+  // What follows a break is regulation for as long as that has periods left, and no longer.
+  claim if succeeds and before.phase is :on_break(last) and result.phase is :playing(period) {
+    (period.stage is :regulation(_)) == has_periods_left(last, @latest.preset)
+  }
+
+  // A score during a break decides again whether there's more to play, and the break runs on.
+  claim if succeeds and before.phase is :on_break(last) and action is :score(_, _) | :correct(_) {
+    result.is_rightly_decided()
+      and (result.phase == :on_break(last) or result.phase == :finished(last))
+  }
+
+  // A finished game goes on only if a correction shows that it's owed its overtime.
+  claim if succeeds and before.phase is :finished(last) {
+    action is :correct(score)
+      and result.phase
+        == if is_owed_overtime(last, @latest.preset, score) {
+          :on_break(last)
+        } else {
+          before.phase
+        }
+  }
+
+  // A game can be called off until it's over, and then accepts nothing more.
+  claim if action is :call_off { succeeds == (before.phase is not :finished(_) | :called_off) }
+  claim if succeeds { (result.phase is :called_off) == (action is :call_off) }
+  claim if before.phase is :called_off { fails }
 
   // Points go to the side that scored them, a correction sets the score, and nothing else moves it.
   claim if succeeds {

@@ -88,6 +88,9 @@ fn stage_after(last: Stage, preset: Preset, score: Score) -> Stage? {
 // The period that `begin_period` would begin, or none if the game isn't waiting for one.
 pub fn Game.next_period(self) -> Period? {
   claim (result is not none) == (@phase is :not_started | :on_break(_))
+  claim if result is some(next) {
+    next.version == @latest and next.played == 0s and next.running_since is none
+  }
 
   stage: Stage = match @phase {
     :not_started => :regulation(1)
@@ -133,11 +136,12 @@ pub fn Game.at(self, now: Moment) -> Game {
   claim if @phase is :playing(period) and period.running_since is none { result.phase == @phase }
   claim if @phase is :playing(_) { result.phase is :playing(_) | :on_break(_) | :finished(_) }
 
-  // Its end is dated to when its time ran out, however much later anyone looks.
+  // Its clock rests at the end, which is dated to when time ran out, however late anyone looks.
   claim if @phase is :playing(period) and result.phase is :on_break(last) | :finished(last) {
-    if period.running_since is some(since) and period.played < period.length() {
-      period.played + (last.at - since) == period.length()
-    }
+    (every later: Moment { last.period.elapsed(later) == period.length() })
+      and if period.running_since is some(since) and period.played < period.length() {
+        period.played + (last.at - since) == period.length()
+      }
   }
 
   claim if @phase is :playing(_) { result.is_rightly_decided() }
@@ -157,6 +161,7 @@ pub fn Game.at(self, now: Moment) -> Game {
 // A finished game keeps its rules, since they decide whether a correction leads to overtime.
 pub fn Game.with_version(self, take version: Version, now: Moment) -> Game {
   spec before = @at(now)
+  claim never panics
   claim result.score == @score
   claim if before.phase is :finished(_) { result == before } else { result.latest == version }
 
@@ -179,6 +184,7 @@ pub fn Game.with_version(self, take version: Version, now: Moment) -> Game {
 
 pub fn Game.after(self, action: Action, now: Moment) -> Game {
   spec before = @at(now)
+  claim never panics
 
   // A period keeps one version from start to end, and a new one begins with the latest.
   claim if succeeds { result.latest == @latest }
@@ -314,9 +320,9 @@ pub fn Game.after(self, action: Action, now: Moment) -> Game {
     result.phase == before.phase
   }
 
-  // A game that's waiting for a period can always begin it.
+  // A game that's waiting for a period can always begin it, and it's the one that was on show.
   claim if action is :begin_period and before.phase is :not_started | :on_break(_) {
-    succeeds and result.phase is :playing(_)
+    succeeds and result.phase is :playing(period) and before.next_period()?.stage == period.stage
   }
 
   game = @at(now)

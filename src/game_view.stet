@@ -1,8 +1,8 @@
 // A game as displays and operators are shown it.
 import json { Json }
 import ./game { Game, Score }
-import ./period { Period }
-import ./preset { PresetView, Version }
+import ./period { Period, Stage }
+import ./preset { Preset, PresetView, Version }
 
 pub type Status = not_started | running | stopped | on_break | finished | called_off
 
@@ -26,6 +26,42 @@ pub GameView is Json { writes_null = true }
 pub PeriodView is Json { writes_null = true }
 
 pub fn GameView.new(id: Str, preset_id: Str, stored: Game, now: Moment) -> GameView {
+  spec current = stored.at(now)
+  claim never panics
+  claim result.id == id and result.preset.id == preset_id and result.as_of == now
+  claim result.score == stored.score
+  claim match current.phase {
+    :not_started => result.status is :not_started
+    :playing(period) => result.status
+      == if period.running_since is none { :stopped } else { :running }
+    :on_break(_) => result.status is :on_break
+    :finished(_) => result.status is :finished
+    :called_off => result.status is :called_off
+  }
+
+  // It shows the period that's being played, or else the last one, or the next with no time played.
+  claim match current.phase {
+    :playing(period) => result.shows(period, now)
+    :finished(last) => result.shows(last.period, now)
+    :not_started | :on_break(_) => current.next_period() is some(next) and result.shows(next, now)
+    :called_off => true
+  }
+
+  // An edit is shown as pending for just as long as it waits.
+  claim if current.phase is :playing(period) and period.version.number != stored.latest.number {
+    result.pending_preset is some(pending) and is_view_of(pending, stored.latest)
+  } else {
+    result.pending_preset is none
+  }
+
+  // A break counts down in real time from the end of the period, and rests at zero.
+  claim (result.break_left_ms is not none) == (result.status is :on_break)
+  claim if current.phase is :on_break(last) and result.break_left_ms is some(left) {
+    break_seconds(result.preset.rules, last.period.stage) is some(seconds)
+      and 0 <= left <= seconds * 1000
+      and (now < last.at or left == max(seconds * 1s - (now - last.at), 0s).ms())
+  }
+
   // The clock is within the length that the preset beside it gives the period.
   claim (result.period is none) == (result.status is :called_off)
   claim if result.period is some(shown) {
@@ -50,6 +86,28 @@ pub fn GameView.new(id: Str, preset_id: Str, stored: Game, now: Moment) -> GameV
     pending_preset: if has_pending_edit(game) { PresetView(preset_id, game.latest) } else { none },
     as_of: now,
   }
+}
+
+spec fn GameView.shows(self, period: Period, now: Moment) -> Bool {
+  shown = @period else return false
+  played = period.elapsed(now)
+  clock = if @preset.rules.direction is :up { played } else { period.length() - played }
+  is_view_of(@preset, period.version) and shown.clock_ms == clock.ms() and match period.stage {
+    :regulation(number) => not shown.is_overtime and shown.number == number
+    :overtime => shown.is_overtime and shown.number is none
+  }
+}
+
+spec fn is_view_of(shown: PresetView, version: Version) -> Bool {
+  shown.version == version.number and shown.rules == version.preset
+}
+
+// The break that follows a period. This doesn't call `Preset.break_after`, which it checks.
+spec fn break_seconds(rules: Preset, after: Stage) -> Int? {
+  :regulation(number) = after else return none
+  if number < rules.periods { return rules.break_seconds[number - 1] }
+  overtime = try rules.overtime
+  overtime.break_seconds
 }
 
 fn PeriodView.new(period: Period, now: Moment) -> PeriodView {

@@ -1,5 +1,6 @@
 // A game, from its first period to its result. Nothing here reads the time or the store.
 import server/store
+import ./game_rules
 import ./period { Period, Stage }
 import ./preset { Preset, Version }
 
@@ -41,6 +42,9 @@ pub type Game {
 }
   // A sudden-death overtime never goes on once a side is ahead.
   claim if @phase is :playing(period) and period.is_sudden_death() { @score.home == @score.away }
+
+  // A period in progress had time left when its clock was last started or stopped.
+  claim if @phase is :playing(period) { period.played < period.length() }
 
   // A break always leads to another period.
   claim if @phase is :on_break(last) {
@@ -139,9 +143,8 @@ pub fn Game.at(self, now: Moment) -> Game {
   // Its clock rests at the end, which is dated to when time ran out, however late anyone looks.
   claim if @phase is :playing(period) and result.phase is :on_break(last) | :finished(last) {
     (every later: Moment { last.period.elapsed(later) == period.length() })
-      and if period.running_since is some(since) and period.played < period.length() {
-        period.played + (last.at - since) == period.length()
-      }
+      and period.running_since is some(since)
+      and period.played + (last.at - since) == period.length()
   }
 
   claim if @phase is :playing(_) { result.is_rightly_decided() }
@@ -185,6 +188,10 @@ pub fn Game.with_version(self, take version: Version, now: Moment) -> Game {
 pub fn Game.after(self, action: Action, now: Moment) -> Game {
   spec before = @at(now)
   claim never panics
+
+  // The store accepts whatever this returns.
+  claim if succeeds { game_rules.keeps_its_period(self, result, now) }
+  claim if succeeds { game_rules.moves_on_in_order(self, result, now) }
 
   // A period keeps one version from start to end, and a new one begins with the latest.
   claim if succeeds { result.latest == @latest }

@@ -70,7 +70,8 @@ fn create(caller: SignedIn<Text>, request: Request, venue: Str, new: NewGame) ->
     }
 
     id = tx.new_id()
-    save_current(edit state, viewer, id, saved)
+    state.games.insert((venue, id), Private(venue, saved))
+    update_board(edit state, viewer, id)
     Created(view(id, saved, tx.now)).respond()
   })
 }

@@ -23,8 +23,13 @@ import ./presets
 import ./state { database }
 import ./venues
 
-// A venue's rows can only be read through access.stet, whose claims say whom it lets in.
-claim never uses private_rows.read_as except [access.viewer_for, access.writer_for]
+// A venue's rows can only be read through access.stet, whose claims say whom it lets in, and by the
+// rules, which only say whether a change is saved.
+claim never uses private_rows.read_as except [
+  access.viewer_for,
+  access.writer_for,
+  state.State.rules,
+]
 
 fn add_routes(edit router: http.Router<Text>, mail_sender: smtp.Address) {
   accounts.add_routes(edit router)

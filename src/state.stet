@@ -1,8 +1,9 @@
 // The stored data, and the rules that every change to it has to follow.
-import server/private_rows { Private }
+import server/private_rows { Private, Reader }
 import server/saved_state { Tx }
 import server/store
 import ./game { Game }
+import ./game_rules
 import ./name { Name }
 import ./preset { Version }
 
@@ -64,10 +65,29 @@ pub State is saved_state.Stored {
     kept_true_owners =
       tx.keeps_rule("a row belongs to the venue that it's filed under", true_owners)
     proved require kept_true_owners
+
+    whole_periods = games.all_changes(before.games, ((id, _), old_row, new_row) => {
+      reader = private_rows.read_as(id)
+      keeps_periods_whole(open(old_row, reader), open(new_row, reader), tx.now)
+    })
+
+    kept_whole_periods =
+      tx.keeps_rule("periods are played in order, each by one version", whole_periods)
+    proved require kept_whole_periods
   }
 }
 
 fn is_under<T>(venue_id: Str, row: Private<T>?) -> Bool { row is none or row?.owner == venue_id }
+
+fn open<T: Copy + Owned>(row: Private<T>?, reader: Reader) -> T? { (try row).read(reader) }
+
+// A game is added before its first period, and isn't removed until it's over.
+fn keeps_periods_whole(before: SavedGame?, after: SavedGame?, now: Moment) -> Bool {
+  was = before else return after is none or after?.game.phase == :not_started
+  kept = after else return was.game.at(now).is_over()
+  game_rules.keeps_its_period(was.game, kept.game, now)
+    and game_rules.moves_on_in_order(was.game, kept.game, now)
+}
 
 // Anyone may create a venue, and from then on only its operators may change it.
 fn State.may_change(self, tx: Tx, venue_id: Str) -> Bool {

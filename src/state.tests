@@ -1,5 +1,7 @@
 // These tests break each rule in `State.rules` on purpose. The routes never do, so nothing else
 // would notice if a rule were weakened or removed.
+import ./game { Action, Score }
+import ./preset { Preset }
 import ./samples { hockey }
 
 // Returns whether the rules let `user_id` make this edit to a State in which Ann runs a rink.
@@ -38,4 +40,90 @@ test "only a venue's operators can change it" {
   expect is_allowed(user, state => state.presets.put(("rink", "1"), preset)) == is_operator
   game = Private("rink", saved_game)
   expect is_allowed(user, state => state.games.put(("rink", "1"), game)) == is_operator
+}
+
+const noon = Moment.from_seconds(1_800_014_400)
+
+// Ann's rink, whose current game is "1" and is played by preset "1".
+fn rink_with(game: Game) -> State {
+  var state = State {}
+  state.operators.put(("rink", "ann"), operator)
+  state.presets.put(("rink", "1"), Private("rink", game.latest))
+  state.put_game("1", game)
+  state.put_board("1", revision: 1)
+  state
+}
+
+fn State.put_game(edit self, id: Str, game: Game) {
+  @games.put(("rink", id), Private("rink", SavedGame { preset_id: "1", game }))
+}
+
+fn State.put_board(edit self, current_game: Str?, revision: Int = 2) {
+  venue = Venue { name: "A", creator: "ann", current_game, board_revision: revision }
+  @venues.put("rink", Private("rink", venue))
+}
+
+// Returns the name of the first rule that this edit of Ann's breaks at noon, or "" if there's none.
+fn broken_by(game: Game, make_edit: fn(edit State)) -> Text {
+  before = rink_with(game)
+  var after = copy before, tx = saved_state.fake_tx("ann", noon)
+  make_edit(edit after)
+  saved_state.run_rules(before, after, edit tx)
+  tx.broken_rule?.text() else ""
+}
+
+fn broken_by_storing(before: Game, after: Game) -> Text {
+  broken_by(before, state => {
+    state.put_game("1", after)
+    state.put_board("1")
+  })
+}
+
+// A game that began this many periods, an hour apart. The last began `ago` before noon.
+fn begun(periods: Int, ago: Duration, version: Version = first_version) -> Game {
+  var game = Game(version)
+  for later in reverse 0..periods { game = game.after(:begin_period, noon - ago - later * 1h) }
+  game
+}
+
+const in_order = "periods are played in order, each by one version"
+
+test "a period in progress can't be replaced, rewound or cut short" {
+  game = begun(3, 5m)
+  action = each(Action.stop_clock, :start_clock, :score(:home, 1), :call_off)
+  expect broken_by_storing(game, game.after(action, noon)) == ""
+
+  shorter = Version { ..first_version, preset: Preset { ..hockey, period_seconds: 600 } }
+  for bad in [
+    Game(first_version),
+    begun(3, 5m, shorter),
+    begun(2, 5m),
+    begun(3, 4m),
+    begun(3, 6m),
+    game.at(noon + 1h),
+    game.after(:score(:home, 1), noon).at(noon + 1h),
+  ] {
+    expect broken_by_storing(game, bad) == in_order
+  }
+
+  expect broken_by(game, state => state.games.remove(("rink", "1"))) == in_order
+}
+
+test "sudden death can be cut short, but only by a side that's ahead" {
+  game = begun(4, 1m)
+  won = game.after(:score(:away, 1), noon)
+  expect broken_by_storing(game, won) == ""
+  expect broken_by_storing(game, won.after(:correct(Score {}), noon)) == in_order
+}
+
+test "between periods, only the next one can begin" {
+  game = begun(2, 30m)
+  expect broken_by_storing(game, game.after(:begin_period, noon)) == ""
+  for bad in [Game(first_version), begun(2, 0s), begun(4, 0s), begun(3, 1m), begun(3, 30m)] {
+    expect broken_by_storing(game, bad) == in_order
+  }
+
+  called_off = game.after(:call_off, noon)
+  expect broken_by_storing(called_off, each(game, Game(first_version), begun(3, 0s))) == in_order
+  expect broken_by(called_off, state => state.put_game("2", begun(1, 0s))) == in_order
 }

@@ -1,0 +1,41 @@
+// How one saved change may alter a game. `State.rules` holds every route to these, whether or not
+// it goes through `Game.after`.
+import ./game { Game }
+import ./period { Period }
+
+// A period in progress keeps its version and its clock. It's cut short only by sudden death, or by
+// calling the game off.
+pub fn keeps_its_period(before: Game, after: Game, now: Moment) -> Bool {
+  :playing(period) = before.at(now).phase else return true
+  match after.at(now).phase {
+    :playing(kept) => is_same(period, kept, now)
+    :finished(last) => is_same(period, last.period, now)
+      and period.is_sudden_death()
+      and after.score.home != after.score.away
+    :called_off => true
+    :not_started | :on_break(_) => false
+  }
+}
+
+fn is_same(period: Period, kept: Period, now: Moment) -> Bool {
+  kept.version == period.version
+    and kept.stage == period.stage
+    and kept.elapsed(now) == period.elapsed(now)
+}
+
+// Between periods, a game can begin the one that's due, but can't skip one, go back or rewrite the
+// one that has ended.
+pub fn moves_on_in_order(before: Game, after: Game, now: Moment) -> Bool {
+  (was, is_now) = (before.at(now), after.at(now))
+  match (was.phase, is_now.phase) {
+    (:playing(_), _) => true  // `keeps_its_period` covers these.
+    (:not_started | :on_break(_), :playing(begun)) => begins_next(was, begun, now)
+    (:not_started | :on_break(_) | :called_off, :called_off) | (:not_started, :not_started) => true
+    (:on_break(last) | :finished(last), :on_break(kept) | :finished(kept)) => kept == last
+    else => false
+  }
+}
+
+fn begins_next(game: Game, begun: Period, now: Moment) -> Bool {
+  game.next_period() is some(next) and is_same(next, begun, now)
+}

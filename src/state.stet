@@ -74,6 +74,26 @@ pub State is saved_state.Stored {
     kept_whole_periods =
       tx.keeps_rule("periods are played in order, each by one version", whole_periods)
     proved require kept_whole_periods
+
+    edits_arrive = presets.all_changes(before.presets, ((id, preset_id), old_row, new_row) => {
+      reader = private_rows.read_as(id)
+      previous = open(old_row, reader) else return true
+      edited = open(new_row, reader) else return true
+      edited.number > previous.number and after.has_passed_on(reader, preset_id, edited, tx.now)
+    })
+
+    kept_edits_arrive =
+      tx.keeps_rule("an edit is a new version, which the current game gets", edits_arrive)
+    proved require kept_edits_arrive
+
+    from_library = games.all_changes(before.games, ((id, _), old_row, new_row) => {
+      reader = private_rows.read_as(id)
+      saved = open(new_row, reader) else return true
+      after.is_from_library(reader, open(old_row, reader), saved)
+    })
+
+    kept_from_library = tx.keeps_rule("a game's rules come only from its preset", from_library)
+    proved require kept_from_library
   }
 }
 
@@ -87,6 +107,32 @@ fn keeps_periods_whole(before: SavedGame?, after: SavedGame?, now: Moment) -> Bo
   kept = after else return was.game.at(now).is_over()
   game_rules.keeps_its_period(was.game, kept.game, now)
     and game_rules.moves_on_in_order(was.game, kept.game, now)
+}
+
+fn State.current_game_id(self, reader: Reader) -> Text? {
+  (try open(@venues.get(reader.owner), reader)).current_game
+}
+
+fn State.current_game(self, reader: Reader) -> SavedGame? {
+  open(@games.get((reader.owner, try @current_game_id(reader))), reader)
+}
+
+// A game that has finished, or is played by another preset, doesn't get the edit.
+fn State.has_passed_on(self, reader: Reader, preset_id: Str, edited: Version, now: Moment) -> Bool {
+  current = @current_game(reader) else return true
+  current.preset_id != preset_id
+    or current.game.latest == edited
+    or current.game.at(now).phase is :finished(_)
+}
+
+// A game keeps the rules that it has, or else gets those that the library now has for its preset.
+fn State.is_from_library(self, reader: Reader, before: SavedGame?, saved: SavedGame) -> Bool {
+  if before is some(was) {
+    if saved.preset_id != was.preset_id { return false }
+    if saved.game.latest == was.game.latest { return true }
+  }
+
+  open(@presets.get((reader.owner, saved.preset_id)), reader) == saved.game.latest
 }
 
 // Anyone may create a venue, and from then on only its operators may change it.

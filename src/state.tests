@@ -2,13 +2,14 @@
 // would notice if a rule were weakened or removed.
 import ./game { Action, Score }
 import ./preset { Preset }
-import ./samples { hockey }
+import ./samples { hockey, soccer }
 
 // Returns whether the rules let `user_id` make this edit to a State in which Ann runs a rink.
 fn is_allowed(user_id: Str, make_edit: fn(edit State)) -> Bool {
   var before = State {}
   before.venues.put("rink", venue_row("rink"))
   before.operators.put(("rink", "ann"), operator)
+  before.presets.put(("rink", "1"), Private("rink", first_version))
   var after = copy before, tx = saved_state.fake_tx(user_id, Moment.epoch())
   make_edit(edit after)
   saved_state.run_rules(before, after, edit tx)
@@ -37,7 +38,7 @@ test "only a venue's operators can change it" {
   expect is_allowed(user, state => state.venues.remove("rink")) == is_operator
   expect is_allowed(user, state => state.operators.put(("rink", "bo"), operator)) == is_operator
   preset = Private("rink", first_version)
-  expect is_allowed(user, state => state.presets.put(("rink", "1"), preset)) == is_operator
+  expect is_allowed(user, state => state.presets.put(("rink", "2"), preset)) == is_operator
   game = Private("rink", saved_game)
   expect is_allowed(user, state => state.games.put(("rink", "1"), game)) == is_operator
 }
@@ -48,10 +49,14 @@ const noon = Moment.from_seconds(1_800_014_400)
 fn rink_with(game: Game) -> State {
   var state = State {}
   state.operators.put(("rink", "ann"), operator)
-  state.presets.put(("rink", "1"), Private("rink", game.latest))
+  state.put_preset(game.latest)
   state.put_game("1", game)
   state.put_board("1", revision: 1)
   state
+}
+
+fn State.put_preset(edit self, version: Version) {
+  @presets.put(("rink", "1"), Private("rink", version))
 }
 
 fn State.put_game(edit self, id: Str, game: Game) {
@@ -126,4 +131,36 @@ test "between periods, only the next one can begin" {
   called_off = game.after(:call_off, noon)
   expect broken_by_storing(called_off, each(game, Game(first_version), begun(3, 0s))) == in_order
   expect broken_by(called_off, state => state.put_game("2", begun(1, 0s))) == in_order
+}
+
+const second_version = Version { number: 2, preset: soccer }
+
+fn broken_by_edit(game: Game, in_library: Version, in_game: Version) -> Text {
+  broken_by(game, state => {
+    state.put_preset(in_library)
+    state.put_game("1", game.with_version(in_game, noon))
+    state.put_board("1")
+  })
+}
+
+test "an edit is a new version, which the current game gets" {
+  rule = "an edit is a new version, which the current game gets"
+  game = each(Game(first_version), begun(1, 5m), begun(1, 25m))
+  expect broken_by_edit(game, second_version, second_version) == ""
+  expect broken_by(game, state => state.put_preset(second_version)) == rule
+  expect broken_by_edit(game, second_version, first_version) == rule
+
+  same_number = Version { number: 1, preset: soccer }
+  expect broken_by_edit(game, same_number, same_number) == rule
+  expect broken_by(begun(4, 1h), state => state.put_preset(second_version)) == ""
+}
+
+test "a game's rules come only from its preset" {
+  rule = "a game's rules come only from its preset"
+  game = begun(1, 5m)
+  expect broken_by_edit(game, first_version, second_version) == rule
+  expect broken_by(game, state => state.put_game("2", Game(second_version))) == rule
+
+  by_another = Private("rink", SavedGame { preset_id: "2", game })
+  expect broken_by(game, state => state.games.put(("rink", "1"), by_another)) == rule
 }

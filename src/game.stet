@@ -1,6 +1,5 @@
 // A game, from its first period to its result. Nothing here reads the time or the store.
 import server/store
-import ./game_rules
 import ./period { Period, Stage }
 import ./preset { Preset, Version }
 
@@ -188,10 +187,6 @@ pub fn Game.with_version(self, take version: Version, now: Moment) -> Game {
 pub fn Game.after(self, action: Action, now: Moment) -> Game {
   spec before = @at(now)
   claim never panics
-
-  // The store accepts whatever this returns.
-  claim if succeeds { game_rules.keeps_its_period(self, result, now) }
-  claim if succeeds { game_rules.moves_on_in_order(self, result, now) }
 
   // A period keeps one version from start to end, and a new one begins with the latest.
   claim if succeeds { result.latest == @latest }

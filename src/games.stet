@@ -7,6 +7,7 @@ import server/private_rows { Private }
 import server/verbs { Verbs }
 import ./access { Viewer }
 import ./game { Action, Game, Points, PointsScored, Refusal, Score, Side }
+import ./game_rules
 import ./game_view { GameView }
 import ./paging { Page, Wanted }
 import ./preset { Version }
@@ -71,7 +72,7 @@ fn create(caller: SignedIn<Text>, request: Request, venue: Str, new: NewGame) ->
 
     id = tx.new_id()
     state.games.insert((venue, id), Private(venue, saved))
-    update_board(edit state, viewer, id)
+    set_current(edit state, viewer, id)
     Created(view(id, saved, tx.now)).respond()
   })
 }
@@ -84,7 +85,7 @@ fn delete(caller: SignedIn<Text>, request: Request, venue: Str, id: Str) -> Resp
     }
 
     state.games.remove((venue, id))
-    if viewer.venue(state).current_game == id { update_board(edit state, viewer, none) }
+    if viewer.venue(state).current_game == id { set_current(edit state, viewer, none) }
     http.empty(204)
   })
 }
@@ -148,22 +149,37 @@ fn act(caller: SignedIn<Text>, request: Request, venue: Str, id: Str, action: Ac
     viewer = access.writer_for(state, tx, venue)
     before = viewer.game(state, id)
     if viewer.venue(state).current_game != id { fail error.conflict(code: "not_the_current_game") }
-    game = before.game.after(action, tx.now) catch refusal { fail conflict_for(refusal) }
-    saved = SavedGame { ..before, game }
+    saved = SavedGame { ..before, game: play(before.game, action, tx.now) }
+    spec was = viewer.venue(state)
     save_current(edit state, viewer, id, saved)
+
+    // `State.rules` needs to know that the game hasn't been replaced.
+    prove viewer.venue(state).current_game == was.current_game
     http.json_of(200, view(id, saved, tx.now))
   })
 }
 
+fn play(game: Game, action: Action, now: Moment) -> Game {
+  // This is all that `State.rules` needs. Its proof gets lost among the claims of `Game.after`.
+  claim if succeeds { result.latest == game.latest }
+  claim if succeeds { game_rules.keeps_its_period(game, result, now) }
+  claim if succeeds { game_rules.moves_on_in_order(game, result, now) }
+
+  game.after(action, now) catch refusal { fail conflict_for(refusal) }
+}
+
 fn save_current(edit state: State, viewer: Viewer, id: Str, saved: SavedGame) {
   state.games.put((viewer.venue_id(), id), Private(viewer.venue_id(), saved))
-  update_board(edit state, viewer, id)
+  update_board(edit state, viewer, viewer.venue(state))
+}
+
+fn set_current(edit state: State, viewer: Viewer, current_game: Str?) {
+  update_board(edit state, viewer, Venue { ..viewer.venue(state), current_game })
 }
 
 // This wakes the venue's displays.
-fn update_board(edit state: State, viewer: Viewer, current_game: Str?) {
-  venue = viewer.venue(state)
-  updated = Venue { ..venue, current_game, board_revision: venue.board_revision + 1 }
+fn update_board(edit state: State, viewer: Viewer, venue: Venue) {
+  updated = Venue { ..venue, board_revision: venue.board_revision + 1 }
   state.venues.put(viewer.venue_id(), Private(viewer.venue_id(), updated))
 }
 

@@ -94,6 +94,48 @@ pub State is saved_state.Stored {
 
     kept_from_library = tx.keeps_rule("a game's rules come only from its preset", from_library)
     proved require kept_from_library
+
+    only_current_edited = games.all_changes(before.games, ((id, game_id), old_row, new_row) => {
+      old_row is none
+        or new_row is none
+        or before.current_game_id(private_rows.read_as(id)) == game_id
+    })
+
+    kept_only_current = tx.keeps_rule("only the current game can be changed", only_current_edited)
+    proved require kept_only_current
+
+    replaced_when_over = venues.all_changes(before.venues, (id, old_row, new_row) => {
+      reader = private_rows.read_as(id)
+      was = open(old_row, reader) else return true
+      if open(new_row, reader) is some(venue) and venue.current_game == was.current_game {
+        return true
+      }
+
+      previous = before.current_game(reader) else return true
+      previous.game.at(tx.now).is_over()
+    })
+
+    kept_one_game = tx.keeps_rule("a game is over before it's replaced", replaced_when_over)
+    proved require kept_one_game
+
+    told_of_play = games.all_changes(before.games, ((id, game_id), _, _) => {
+      reader = private_rows.read_as(id)
+      after.current_game_id(reader) != game_id or after.wakes_displays(before, reader)
+    })
+
+    kept_told_of_play =
+      tx.keeps_rule("a change to the current game wakes the displays", told_of_play)
+    proved require kept_told_of_play
+
+    told_of_new_game = venues.all_changes(before.venues, (id, old_row, new_row) => {
+      reader = private_rows.read_as(id)
+      was = open(old_row, reader) else return true
+      venue = open(new_row, reader) else return true
+      venue.current_game == was.current_game or venue.board_revision > was.board_revision
+    })
+
+    kept_told_of_new_game = tx.keeps_rule("a new current game wakes the displays", told_of_new_game)
+    proved require kept_told_of_new_game
   }
 }
 
@@ -115,6 +157,13 @@ fn State.current_game_id(self, reader: Reader) -> Text? {
 
 fn State.current_game(self, reader: Reader) -> SavedGame? {
   open(@games.get((reader.owner, try @current_game_id(reader))), reader)
+}
+
+// board.stet sends its `changed` event when the revision differs from the last that it saw.
+fn State.wakes_displays(self, before: State, reader: Reader) -> Bool {
+  was = open(before.venues.get(reader.owner), reader) else return true
+  open(@venues.get(reader.owner), reader) is some(venue)
+    and venue.board_revision > was.board_revision
 }
 
 // A game that has finished, or is played by another preset, doesn't get the edit.

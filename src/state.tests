@@ -69,12 +69,15 @@ fn State.put_board(edit self, current_game: Str?, revision: Int = 2) {
 }
 
 // Returns the name of the first rule that this edit of Ann's breaks at noon, or "" if there's none.
-fn broken_by(game: Game, make_edit: fn(edit State)) -> Text {
-  before = rink_with(game)
+fn broken_in(before: State, make_edit: fn(edit State)) -> Text {
   var after = copy before, tx = saved_state.fake_tx("ann", noon)
   make_edit(edit after)
   saved_state.run_rules(before, after, edit tx)
   tx.broken_rule?.text() else ""
+}
+
+fn broken_by(game: Game, make_edit: fn(edit State)) -> Text {
+  broken_in(rink_with(game), make_edit)
 }
 
 fn broken_by_storing(before: Game, after: Game) -> Text {
@@ -163,4 +166,30 @@ test "a game's rules come only from its preset" {
 
   by_another = Private("rink", SavedGame { preset_id: "2", game })
   expect broken_by(game, state => state.games.put(("rink", "1"), by_another)) == rule
+}
+
+test "a game is over before it's replaced" {
+  rule = "a game is over before it's replaced"
+  next = each(some("2"), none)
+  expect broken_by(begun(4, 1h), state => state.put_board(next)) == ""
+  for game in [Game(first_version), begun(1, 5m), begun(1, 25m)] {
+    expect broken_by(game, state => state.put_board(next)) == rule
+  }
+}
+
+test "only the current game can be changed" {
+  rule = "only the current game can be changed"
+  replaced = begun(4, 1h)
+  corrected = replaced.after(:correct(Score { home: 1 }), noon)
+  var before = rink_with(Game(first_version))
+  before.put_game("0", replaced)
+  expect broken_in(before, state => state.put_game("0", corrected)) == rule
+}
+
+test "a change to the board wakes the displays" {
+  game = begun(1, 5m)
+  expect broken_by(game, state => state.put_game("1", game.after(:stop_clock, noon)))
+    == "a change to the current game wakes the displays"
+  expect broken_by(begun(4, 1h), state => state.put_board(none, revision: each(0, 1)))
+    == "a new current game wakes the displays"
 }

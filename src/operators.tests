@@ -2,7 +2,8 @@ import tasks
 import server/scenarios
 import ./samples { hockey, soccer }
 import ./scenes {
-  add_operator, as_display, open_rink, register_display, save_preset, sign_up, with_server,
+  add_operator, add_venue, as_display, open_rink, register_display, save_preset, sign_up,
+  with_server,
 }
 
 with scenarios
@@ -40,5 +41,25 @@ test "when the last two operators leave at once, one has to stay" {
     })
 
     expect statuses.sorted() == [204, 409]
+  })
+}
+
+test "a venue has room for 1,000 operators, even if two are added to its last place at once" {
+  set_time_limit(5m)
+  with_server(() => {
+    ann = sign_up("ann")
+    rink = add_venue(ann)
+    for i in 2..1_000 {
+      scenarios.wait(6s)  // One address may only sign up 600 people an hour.
+      _ = sign_up("helper-{i}")
+      expect add_operator(ann, rink, "helper-{i}").status() == 201
+    }
+
+    last_two = ["bo", "cy"]
+    for name in last_two { _ = sign_up(name) }
+    replies = tasks.map(last_two, name => add_operator(ann, rink, name))
+    expect replies.count(reply => reply.status() == 201) == 1
+    expect replies.any(reply => reply.status() == 409 and reply.contains("too_many_operators"))
+    expect add_operator(ann, add_venue(ann, "Gym"), "bo").status() == 201
   })
 }

@@ -34,12 +34,16 @@ test "a preset that can't be played is refused" {
       (`1200`, `86401`),
       (`"down"`, `"sideways"`),
       (`[600,900]`, `[600,-1]`),
+      (`[600,900]`, `[600,86401]`),
       (`"seconds":300`, `"seconds":0`),
       (`,"sudden_death":true`, ""),
     ] {
       expect ann.post("{rink}/presets", json.encode(hockey).replace(good, bad)).status() == 400
     }
 
+    too_many =
+      json.encode(hockey).replace(`"periods":3`, `"periods":101`).replace("600,", "600,".repeat(99))
+    expect ann.post("{rink}/presets", too_many).status() == 400
     expect ann.get("{rink}/presets").int_at("items.size") == 0
   })
 }

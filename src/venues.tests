@@ -8,14 +8,15 @@ test "a venue needs a name and someone who is signed in" {
     ann = sign_up("ann")
     expect ann.post("/venues", `{"name":"Rink"}`).text_at("name") == "Rink"
     expect ann.post("/venues", `{"name":" "}`).status() == 400
+    expect ann.post("/venues", json.object().put("name", "é".repeat(101)).finish()).status() == 400
     expect anonymous().post("/venues", `{"name":"Rink"}`).status() == 401
   })
 }
 
-test "one operator can create only so many venues" {
+test "one operator can create only 100 venues" {
   with_server(() => {
     ann = sign_up("ann")
-    for _ in 0..max_venues_per_creator { _ = add_venue(ann) }
+    for _ in 0..100 { _ = add_venue(ann) }
     expect ann.post("/venues", `{"name":"Rink"}`).contains("too_many_venues")
     expect sign_up("bo").post("/venues", `{"name":"Rink"}`).status() == 201
   })

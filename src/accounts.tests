@@ -1,7 +1,7 @@
 import tasks
 import server/scenarios {
   becomes_true, checkpoint, consistently, count_writes_containing, move_clock, power_loss, set_peer,
-  start,
+  start, wait,
 }
 import ./samples { hockey }
 import ./scenes {
@@ -85,5 +85,86 @@ test "when one code is used twice at once, only one password is set" {
     for i, status in statuses {
       expect (try_password("ann", "long password {i}").status() == 200) == (status == 204)
     }
+  })
+}
+
+test "a reset changes only the account whose code it is" {
+  with_server(() => {
+    people = [("ann", sign_up("ann")), ("bo", sign_up("bo"))]
+    codes = people.map(((name, _)) => mailed_code("/forgot", name))
+    own = each(0, 1)
+    (name, session) = people[own]
+    (other_name, other_session) = people[1 - own]
+
+    // Being signed in as someone else doesn't point the code at them.
+    body = json.object().put("code", codes[own]).put("password", "a new long password").finish()
+    expect other_session.post("/reset", body).status() == 204
+    expect try_password(name, "a new long password").status() == 200
+    expect session.get("/venues").status() == 401
+
+    expect try_password(other_name, "a new long password").status() == 401
+    expect try_password(other_name, "{other_name} password").status() == 200
+    expect other_session.get("/venues").status() == 200
+    expect reset(codes[1 - own], "another long password").status() == 204
+    expect try_password(name, "a new long password").status() == 200
+  })
+}
+
+fn is_mailed_on_asking(name: Str) -> Bool {
+  since = checkpoint()
+  expect ask_for_code("/forgot", name).status() == 202
+  wait(20s)
+  not since.outgoing_calls("MAIL").is_empty()
+}
+
+test "no second reset mail is sent within ten minutes of an unused one, even after a restart" {
+  with_server(() => {
+    for name in ["ann", "bo"] { _ = sign_up(name) }
+    first = mailed_code("/forgot", "ann")
+    expect not is_mailed_on_asking("ann") and is_mailed_on_asking("bo")
+    power_loss()
+    start([])
+    wait(8m + 40s)
+    expect not is_mailed_on_asking("ann")
+
+    // A stranger's asking hasn't ended the first code, but a newer mail does.
+    if each(true, false) {
+      expect reset(first, "a new long password").status() == 204
+      expect is_mailed_on_asking("ann")
+    } else {
+      wait(40s)
+      second = mailed_code("/forgot", "ann")
+      expect reset(first, "a new long password").status() == 403
+      expect reset(second, "a new long password").status() == 204
+    }
+  })
+}
+
+test "a mailed code lasts an hour, and only does what it was sent for" {
+  with_server(() => {
+    _ = sign_up("ann")
+    (to_reset, to_join) = (mailed_code("/forgot", "ann"), mailed_code("/join-code", "bo"))
+    too_late = mailed_code("/join-code", "cy")
+    expect reset(to_join, "a new long password").status() == 403
+    expect try_joining("bo", to_reset).status() == 403
+
+    move_clock(59m)
+    expect reset(to_reset, "a new long password").status() == 204
+    expect try_joining("bo", to_join).status() == 201
+    move_clock(2m)
+    expect try_joining("cy", too_late).status() == 403
+  })
+}
+
+test "whatever fails during a reset, it's done whole or not at all" {
+  with_server(() => {
+    ann = sign_up("ann")
+    code = mailed_code("/forgot", "ann")
+    reply = simulate(() => reset(code, "a new long password"))
+    is_done = try_password("ann", "a new long password").status() == 200
+    if reply.end is :status(204) { expect is_done }
+    expect ann.get("/venues").status() == if is_done { 401 } else { 200 }
+    expect try_password("ann", "ann password").status() == if is_done { 401 } else { 200 }
+    expect reset(code, "a third long password").status() == if is_done { 403 } else { 204 }
   })
 }

@@ -7,3 +7,7 @@ limits src/main.stet
   // `including` lets an operator link a subfolder to another disk, which they name in MORE_DATA.
   may edit ($DATA or data) including $MORE_DATA
   may connect to $SMTP
+  // Either of these would get round the proofs: one reads a private row without asking who for,
+  // and the other excuses a change from the proof of `State.rules`.
+  only src/state may use private_rows.Private.read_for_index
+  nobody may use saved_state.Tx.skip_proof

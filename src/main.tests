@@ -35,7 +35,7 @@ fn set_up_customer(name: Str) -> Customer {
   Customer {
     people: [owner, display],
     refused: [
-      (display, "POST PUT DELETE /venues/*"),
+      (display, "POST PUT PATCH DELETE /* except /join-code /join /login /forgot /reset"),
       (display, "GET /venues/:venue/displays"),
       (display, "GET /venues/:venue/operators"),
     ],

@@ -23,6 +23,8 @@
 5. A display's key reads only its own venue's presets and games, and changes nothing.
 6. Only a venue's operators can change its presets and games.
 7. Only someone who can read my mail can reset my password, and each code works once.
+8. A running clock keeps real time, and a stopped one stands still.
+9. Points go to the side that scored them, and only a correction otherwise changes the score.
 
 ## Other rules
 - A period ends by itself when its time runs out. The next begins only when an operator says so,

@@ -72,18 +72,40 @@ or `on_break`, and stops at zero or at `period.length_ms`.
 
 ## What's proved, and what's tested
 
-Proved, for every preset, game and time:
+Proved of how a game is played and shown, for every preset, game and time:
 - The clock that's sent is between zero and the length that the preset beside it gives the period.
-- An edit that's saved during a period doesn't change its clock, its rules or when it ends, and no
-  operator's action changes a period's version. Each period begins with the latest version that its
-  game was given. That saving a preset gives the edit to the current game is only tested.
-- Periods are played in order. Overtime begins only if the preset has one, regulation is over and
-  the score is level.
-- A sudden-death overtime never goes on once a side is ahead, and nothing restarts it.
-- A venue's saved presets and games can be read only by its own operators and displays, and changed
-  only by its operators. This trusts the library to say whose a session or a key is.
+  It keeps real time while it runs and stands still while it's stopped, and no action winds it on or
+  back. A period ends when its time runs out, and sooner only by sudden death or being called off.
+- An edit that's saved during a period doesn't change its clock, its rules or when it ends, and is
+  shown as pending. One that's saved after the game has finished doesn't change the game.
+- Regulation has as many periods as the preset says. Overtime follows if the preset has one and the
+  score is level, and never otherwise. A game that's waiting for a period can always begin it.
+- Points go to the side that scored, a correction sets the score, and no other action or edit moves
+  it. A sudden-death overtime ends at the first score with that side ahead, and nothing restarts it.
+- The score, status and period that are sent are the game's own. A break counts down in real time
+  from the length that the preset gives it, and rests at zero.
 
-Only tested: how much time the clock has counted and the lengths of breaks (against a model that
-ticks), adding up the score, joining, password reset, who may make and revoke keys, live events,
-the limits, and that saves survive crashes and requests that arrive together. Mail is tested with a
-simulated relay, and not a real one.
+Proved of what every route saves, including any that's added later, and checked again at each save:
+- No period mixes two versions. A period in progress keeps its version and its clock, and periods
+  begin in order, each with the latest version that its game was given.
+- Saving an edit of a preset gives it to the current game, if that's played by it and hasn't
+  finished. A game's rules come from nowhere else.
+- A game isn't replaced or deleted until it's over, and only the current one can be changed.
+- Each change to the current game raises the revision that its displays wait on.
+- Only a venue's operators can change it, its presets or its games.
+
+It's also proved that what's in a venue's saved presets and games can be read only for its own
+operators and displays, and by those checks.
+
+Where the proofs stop:
+- They trust the library to store rows, to write JSON, and to say whose a session or a key is.
+- They take the machine's time as given. If that's set back, a running clock goes back with it, as
+  far as where it was last started, and a period that ran out with nothing saved since is on again.
+- The rules on saving don't see the request. That each route does the action that it's named for,
+  with the side, the points or the preset that was sent, and replies with that game, is only tested.
+- The keys and counts of a venue's rows aren't hidden from the code. That no reply gives them away
+  to an outsider is only tested, and not for how long a reply takes.
+
+Also only tested: joining, password reset, that a display's key changes nothing, who may make and
+revoke keys, that live events arrive, the limits, and that saves survive crashes, repeats and
+requests that arrive together. Mail is tested with a simulated relay, and not a real one.

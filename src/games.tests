@@ -127,6 +127,30 @@ test "an edit before the game or during a break takes effect at once" {
   })
 }
 
+test "a game that's called off keeps its rules when its preset is edited afterward" {
+  with_server(() => {
+    rink = open_rink(hockey)
+    rink.play_periods(each(0, 1))
+    expect rink.press("call-off").status() == 200
+    rink.save(soccer)
+    expect rink.look().json_at("preset.rules") == json.encode(hockey)
+  })
+}
+
+test "an edit that's waiting for the break doesn't take effect if the game is called off" {
+  with_server(() => {
+    rink = open_rink(hockey)
+    began = rink.press("begin-period")
+    rink.save(soccer)
+    expect rink.press("call-off").json_at("preset") == began.json_at("preset")
+    expect rink.look().json_at("preset") == began.json_at("preset")
+
+    // The next game gets it.
+    next = post_game(rink.ann, rink.venue, rink.preset_id)
+    expect next.json_at("preset.rules") == json.encode(soccer)
+  })
+}
+
 test "a game isn't changed by another preset's edit, or by the deletion of its own" {
   with_server(() => {
     rink = open_rink(hockey)

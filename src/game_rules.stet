@@ -39,3 +39,13 @@ pub fn moves_on_in_order(before: Game, after: Game, now: Moment) -> Bool {
 fn begins_next(game: Game, begun: Period, now: Moment) -> Bool {
   game.next_period() is some(next) and is_same(next, begun, now)
 }
+
+// A game that's over keeps the rules that it ended with. One that's called off during a period
+// never reaches a break, so those are the period's.
+pub fn keeps_its_last_rules(before: Game, after: Game, now: Moment) -> Bool {
+  match before.at(now).phase {
+    :finished(_) | :called_off => after.latest == before.latest
+    :playing(period) => after.phase is not :called_off or after.latest == period.version
+    :not_started | :on_break(_) => true
+  }
+}

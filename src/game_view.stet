@@ -40,11 +40,12 @@ pub fn GameView.new(id: Str, preset_id: Str, stored: Game, now: Moment) -> GameV
   }
 
   // It shows the period that's being played, or else the last one, or the next with no time played.
+  // A game that was called off has only its rules to show.
   claim match current.phase {
     :playing(period) => result.shows(period, now)
     :finished(last) => result.shows(last.period, now)
     :not_started | :on_break(_) => current.next_period() is some(next) and result.shows(next, now)
-    :called_off => true
+    :called_off => is_view_of(result.preset, stored.latest)
   }
 
   // An edit is shown as pending for just as long as it waits.

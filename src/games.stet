@@ -164,6 +164,7 @@ fn play(game: Game, action: Action, now: Moment) -> Game {
   claim if succeeds { result.latest == game.latest }
   claim if succeeds { game_rules.keeps_its_period(game, result, now) }
   claim if succeeds { game_rules.moves_on_in_order(game, result, now) }
+  claim if succeeds { game_rules.keeps_its_last_rules(game, result, now) }
 
   game.after(action, now) catch refusal { fail conflict_for(refusal) }
 }

@@ -95,6 +95,16 @@ pub State is saved_state.Stored {
     kept_from_library = tx.keeps_rule("a game's rules come only from its preset", from_library)
     proved require kept_from_library
 
+    last_rules = games.all_changes(before.games, ((id, _), old_row, new_row) => {
+      reader = private_rows.read_as(id)
+      was = open(old_row, reader) else return true
+      saved = open(new_row, reader) else return true
+      game_rules.keeps_its_last_rules(was.game, saved.game, tx.now)
+    })
+
+    kept_last_rules = tx.keeps_rule("a game that's over keeps its last rules", last_rules)
+    proved require kept_last_rules
+
     only_current_edited = games.all_changes(before.games, ((id, game_id), old_row, new_row) => {
       old_row is none
         or new_row is none

@@ -168,6 +168,26 @@ test "a game's rules come only from its preset" {
   expect broken_by(game, state => state.games.put(("rink", "1"), by_another)) == rule
 }
 
+test "a game that's over keeps its last rules" {
+  rule = "a game that's over keeps its last rules"
+  edited = Version { number: 2, preset: Preset { ..hockey, name: "Ice hockey" } }
+  called_off = begun(1, 5m).after(:call_off, noon)
+  called_off_as_edited = Game(edited).after(:call_off, noon)
+  waiting = begun(1, 5m).with_version(edited, noon)
+
+  // This one finishes in overtime, with the edit still waiting.
+  finished_as_edited = begun(4, 1h).with_version(edited, noon - 59m)
+  for (game, bad) in [
+    (called_off, called_off_as_edited),
+    (waiting, called_off_as_edited),
+    (begun(4, 1h), finished_as_edited),
+  ] {
+    var before = rink_with(game)
+    before.put_preset(edited)
+    expect broken_in(before, state => state.put_game("1", bad)) == rule
+  }
+}
+
 test "a game is over before it's replaced" {
   rule = "a game is over before it's replaced"
   next = each(some("2"), none)

@@ -25,11 +25,13 @@
 7. Only someone who can read my mail can reset my password, and each code works once.
 8. A running clock keeps real time, and a stopped one stands still.
 9. Points go to the side that scored them, and only a correction otherwise changes the score.
+10. A game that has finished or been called off keeps the rules that it ended with.
 
 ## Other rules
 - A period ends by itself when its time runs out. The next begins only when an operator says so,
   however much of the break is left.
-- A stopped clock is still within its period, so an edit goes on waiting.
+- A stopped clock is still within its period, so an edit goes on waiting. If the game is called off
+  first, the edit stays in the library and never reaches that game.
 - An edit before the game or during a break takes effect at once. If it leaves no more periods than
   have been played, regulation is over, and the game finishes unless it's level and has overtime.
 - Of two edits to a preset, the later replaces the earlier. Deleting a preset doesn't affect a game.

@@ -66,9 +66,10 @@ repeats an `Idempotency-Key` header isn't done twice, so send one with points.
 
 A game's `status` is `not_started`, `running`, `stopped`, `on_break`, `finished` or `called_off`.
 Its `period` and `preset` are those being played, or else the next, or the last once it has
-finished. An edit that's waiting for the break is its `pending_preset`. `period.clock_ms` and
-`break_left_ms` are as of the reply. A display ticks them on by itself, while the game is `running`
-or `on_break`, and stops at zero or at `period.length_ms`.
+finished. One that's called off has no `period`, and keeps the `preset` that it had. An edit that's
+waiting for the break is its `pending_preset`. `period.clock_ms` and `break_left_ms` are as of the
+reply. A display ticks them on by itself, while the game is `running` or `on_break`, and stops at
+zero or at `period.length_ms`.
 
 ## What's proved, and what's tested
 
@@ -77,7 +78,7 @@ Proved of how a game is played and shown, for every preset, game and time:
   It keeps real time while it runs and stands still while it's stopped, and no action winds it on or
   back. A period ends when its time runs out, and sooner only by sudden death or being called off.
 - An edit that's saved during a period doesn't change its clock, its rules or when it ends, and is
-  shown as pending. One that's saved after the game has finished doesn't change the game.
+  shown as pending. One that's saved after the game is over doesn't change the game.
 - Regulation has as many periods as the preset says. Overtime follows if the preset has one and the
   score is level, and never otherwise. A game that's waiting for a period can always begin it.
 - Points go to the side that scored, a correction sets the score, and no other action or edit moves
@@ -88,8 +89,10 @@ Proved of how a game is played and shown, for every preset, game and time:
 Proved of what every route saves, including any that's added later, and checked again at each save:
 - No period mixes two versions. A period in progress keeps its version and its clock, and periods
   begin in order, each with the latest version that its game was given.
-- Saving an edit of a preset gives it to the current game, if that's played by it and hasn't
-  finished. A game's rules come from nowhere else.
+- Saving an edit of a preset gives it to the current game, if that's played by it and isn't over.
+  A game's rules come from nowhere else.
+- A game that has finished or been called off keeps its rules. Calling it off during a period leaves
+  it with that period's, even if an edit was waiting.
 - A game isn't replaced or deleted until it's over, and only the current one can be changed.
 - Each change to the current game raises the revision that its displays wait on.
 - Only a venue's operators can change it, its presets or its games.

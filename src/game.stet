@@ -35,7 +35,7 @@ pub type Refusal =
 
 // A stored game doesn't notice that its period has run out, so look at it through `at`.
 pub type Game {
-  pub readonly latest: Version,  // what the next period will be played by
+  pub readonly latest: Version,  // what the next period will be played by, until the game is over
   pub readonly phase: Phase = :not_started,
   pub readonly score: Score = Score {},
 }
@@ -160,12 +160,12 @@ pub fn Game.at(self, now: Moment) -> Game {
 
 // The game once an edit of its preset has been saved. During a period the edit only waits in
 // `latest`. During a break it takes effect, and so may end the game by removing what was to follow.
-// A finished game keeps its rules, since they decide whether a correction leads to overtime.
+// A game that's over keeps its rules, which also decide whether a correction leads to overtime.
 pub fn Game.with_version(self, take version: Version, now: Moment) -> Game {
   spec before = @at(now)
   claim never panics
   claim result.score == @score
-  claim if before.phase is :finished(_) { result == before } else { result.latest == version }
+  claim if before.is_over() { result == before } else { result.latest == version }
 
   // An edit doesn't touch the period in progress, begin one, or restart a game that's over.
   claim if before.phase is :on_break(last) {
@@ -179,8 +179,8 @@ pub fn Game.with_version(self, take version: Version, now: Moment) -> Game {
   game = @at(now)
   match game.phase {
     :on_break(last) => decide(last, version, game.score)
-    :finished(_) => game
-    :not_started | :playing(_) | :called_off => Game { ..game, latest: version }
+    :finished(_) | :called_off => game
+    :not_started | :playing(_) => Game { ..game, latest: version }
   }
 }
 
@@ -188,8 +188,16 @@ pub fn Game.after(self, action: Action, now: Moment) -> Game {
   spec before = @at(now)
   claim never panics
 
+  // No action changes the rules, except that an edit is dropped if its break will never come.
+  claim if succeeds {
+    if action is :call_off and before.phase is :playing(period) {
+      result.latest == period.version
+    } else {
+      result.latest == @latest
+    }
+  }
+
   // A period keeps one version from start to end, and a new one begins with the latest.
-  claim if succeeds { result.latest == @latest }
   claim if succeeds and result.phase is :playing(period) {
     if before.phase is :playing(earlier) {
       period.version == earlier.version and period.stage == earlier.stage
@@ -342,8 +350,13 @@ pub fn Game.after(self, action: Action, now: Moment) -> Game {
     :start_clock => Game { ..game, phase: :playing(game.period_in_progress().started(now)) }
     :score(side, points) => game.with_score(game.score.plus(side, points), now)
     :correct(score) => game.with_score(score, now)
-    :call_off => Game { ..game, phase: :called_off }
+    :call_off => Game { ..game, latest: game.version_in_force(), phase: :called_off }
   }
+}
+
+// An edit that's waiting for the break isn't in force yet.
+fn Game.version_in_force(self) -> Version {
+  if @phase is :playing(period) { period.version } else { @latest }
 }
 
 fn Game.period_in_progress(self) -> Period {

@@ -49,3 +49,11 @@ pub fn keeps_its_last_rules(before: Game, after: Game, now: Moment) -> Bool {
     :not_started | :on_break(_) => true
   }
 }
+
+// Whether a game has the rules that it had, or else was called off with those of its period.
+pub fn gets_no_new_rules(before: Game, after: Game) -> Bool {
+  after.latest == before.latest
+    or (after.phase is :called_off
+      and before.phase is :playing(period)
+      and after.latest == period.version)
+}

@@ -141,7 +141,11 @@ pub fn pass_on_edit(
   (id, current) = viewer.current_game(state) else return
   if current.preset_id != preset_id { return }
   saved = SavedGame { ..current, game: current.game.with_version(version, now) }
+  spec was = viewer.venue(state)
   save_current(edit state, viewer, id, saved)
+
+  // `State.rules` needs to know that the game hasn't been replaced.
+  prove viewer.venue(state).current_game == was.current_game
 }
 
 fn act(caller: SignedIn<Text>, request: Request, venue: Str, id: Str, action: Action) -> Response {
@@ -161,7 +165,7 @@ fn act(caller: SignedIn<Text>, request: Request, venue: Str, id: Str, action: Ac
 
 fn play(game: Game, action: Action, now: Moment) -> Game {
   // This is all that `State.rules` needs. Its proof gets lost among the claims of `Game.after`.
-  claim if succeeds { result.latest == game.latest }
+  claim if succeeds { game_rules.gets_no_new_rules(game, result) }
   claim if succeeds { game_rules.keeps_its_period(game, result, now) }
   claim if succeeds { game_rules.moves_on_in_order(game, result, now) }
   claim if succeeds { game_rules.keeps_its_last_rules(game, result, now) }

@@ -176,19 +176,17 @@ fn State.wakes_displays(self, before: State, reader: Reader) -> Bool {
     and venue.board_revision > was.board_revision
 }
 
-// A game that has finished, or is played by another preset, doesn't get the edit.
+// A game that's over, or is played by another preset, doesn't get the edit.
 fn State.has_passed_on(self, reader: Reader, preset_id: Str, edited: Version, now: Moment) -> Bool {
   current = @current_game(reader) else return true
-  current.preset_id != preset_id
-    or current.game.latest == edited
-    or current.game.at(now).phase is :finished(_)
+  current.preset_id != preset_id or current.game.latest == edited or current.game.at(now).is_over()
 }
 
 // A game keeps the rules that it has, or else gets those that the library now has for its preset.
 fn State.is_from_library(self, reader: Reader, before: SavedGame?, saved: SavedGame) -> Bool {
   if before is some(was) {
     if saved.preset_id != was.preset_id { return false }
-    if saved.game.latest == was.game.latest { return true }
+    if game_rules.gets_no_new_rules(was.game, saved.game) { return true }
   }
 
   open(@presets.get((reader.owner, saved.preset_id)), reader) == saved.game.latest

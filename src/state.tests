@@ -155,7 +155,9 @@ test "an edit is a new version, which the current game gets" {
 
   same_number = Version { number: 1, preset: soccer }
   expect broken_by_edit(game, same_number, same_number) == rule
-  expect broken_by(begun(4, 1h), state => state.put_preset(second_version)) == ""
+  for over in [begun(4, 1h), game.after(:call_off, noon)] {
+    expect broken_by(over, state => state.put_preset(second_version)) == ""
+  }
 }
 
 test "a game's rules come only from its preset" {
@@ -163,6 +165,11 @@ test "a game's rules come only from its preset" {
   game = begun(1, 5m)
   expect broken_by_edit(game, first_version, second_version) == rule
   expect broken_by(game, state => state.put_game("2", Game(second_version))) == rule
+
+  // Only calling the game off drops an edit that's waiting.
+  waiting = game.with_version(second_version, noon)
+  expect broken_by_storing(waiting, waiting.after(:call_off, noon)) == ""
+  expect broken_by_storing(waiting, game) == rule
 
   by_another = Private("rink", SavedGame { preset_id: "2", game })
   expect broken_by(game, state => state.games.put(("rink", "1"), by_another)) == rule

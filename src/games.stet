@@ -141,11 +141,7 @@ pub fn pass_on_edit(
   (id, current) = viewer.current_game(state) else return
   if current.preset_id != preset_id { return }
   saved = SavedGame { ..current, game: current.game.with_version(version, now) }
-  spec was = viewer.venue(state)
   save_current(edit state, viewer, id, saved)
-
-  // `State.rules` needs to know that the game hasn't been replaced.
-  prove viewer.venue(state).current_game == was.current_game
 }
 
 fn act(caller: SignedIn<Text>, request: Request, venue: Str, id: Str, action: Action) -> Response {
@@ -154,11 +150,7 @@ fn act(caller: SignedIn<Text>, request: Request, venue: Str, id: Str, action: Ac
     before = viewer.game(state, id)
     if viewer.venue(state).current_game != id { fail error.conflict(code: "not_the_current_game") }
     saved = SavedGame { ..before, game: play(before.game, action, tx.now) }
-    spec was = viewer.venue(state)
     save_current(edit state, viewer, id, saved)
-
-    // `State.rules` needs to know that the game hasn't been replaced.
-    prove viewer.venue(state).current_game == was.current_game
     http.json_of(200, view(id, saved, tx.now))
   })
 }
@@ -175,7 +167,12 @@ fn play(game: Game, action: Action, now: Moment) -> Game {
 
 fn save_current(edit state: State, viewer: Viewer, id: Str, saved: SavedGame) {
   state.games.put((viewer.venue_id(), id), Private(viewer.venue_id(), saved))
-  update_board(edit state, viewer, viewer.venue(state))
+  venue = viewer.venue(state)
+  update_board(edit state, viewer, venue)
+
+  // `State.rules` needs to know that the game hasn't been replaced, and that displays are woken.
+  prove viewer.venue(state).current_game == venue.current_game
+  prove viewer.venue(state).board_revision > venue.board_revision
 }
 
 fn set_current(edit state: State, viewer: Viewer, current_game: Str?) {

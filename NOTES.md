@@ -13,6 +13,24 @@
   belong to a venue, and its operators share them. They all have the same rights.
 - **Can a venue run two games at once?** The spec speaks of "the current game", so no. A building
   with two rinks is two venues.
+- **Should anyone be able to join?** They can, and the limits are per account and per venue. One
+  stranger's presets filled a server with 128 MB of memory in a minute, and other venues then got
+  507 for a new preset. The alternative is to join only by invitation.
+- **Should someone be asked before they're made an operator?** They aren't. So a stranger can add
+  them to a venue and leave, and as its last operator they can't get it off their list. The
+  alternative is an invitation that they accept, or a way to delete a venue.
+- **Should a display's key end when the operator who registered it is removed?** It doesn't, so that
+  no scoreboard goes dark. But they can go on reading the venue with it, and once they've gone no
+  route says whose id its `registered_by` is. The alternative is to revoke their keys with them.
+- **Should any operator be able to remove the rest?** They can, even the venue's creator, and nobody
+  outside the venue can undo that. The alternative is an owner who can't be removed.
+- **Can a game that ended by mistake be resumed?** Only into an overtime that hasn't begun. An edit
+  during a break that leaves too few periods ends the game, and putting the preset back doesn't
+  undo that. A sudden-death goal that's disallowed leaves a draw, with its time unplayed. The
+  alternative is a route that reopens a game.
+- **What if the machine's time is changed during a game?** The clock follows it, and no route sets
+  a clock right. Setting it back can reopen a game that had run out, which then accepts points. The
+  alternative is to save each period's end as it comes, and let operators set the clock.
 
 ## What must always hold
 1. An edit never changes the period in progress, and no period mixes two versions of a preset. The
@@ -44,7 +62,7 @@
 - A mailed code lasts an hour. A reset ends the operator's sessions, and no second reset mail is
   sent within ten minutes of an unused one.
 - A display's key works until it's revoked, even if the operator who registered it resets their
-  password or is removed. The list of displays says who registered each.
+  password or is removed. The list of displays gives the id of whoever registered each.
 - Any operator can add or remove any other, but a venue's last one can't leave. Adding someone
   doesn't ask them, and tells the operator whether that address has an account.
 - Another venue's routes get 404. A display's key gets 401 from a route that isn't for displays.

@@ -61,8 +61,9 @@ the board, the presets and the games.
 | `GET`, `POST /displays` and `DELETE /displays/:id` | `name`, and `password` if the login is over ten minutes old | Replies with the display's `key`, just this once |
 | `GET`, `POST /operators` and `DELETE /operators/:id` | `name` | Shares the venue with someone who has joined |
 
-A list has `items`, and `next` if there may be more, which is passed back as `?from=`. A write that
-repeats an `Idempotency-Key` header isn't done twice, so send one with points.
+A list has `items`, and `next` if there may be more, which is passed back as `?from=`. An operator's
+write that repeats an `Idempotency-Key` header within a day isn't done twice, so send one with
+points. The repeat gets the first reply, with the clock as it was then, or else 409 `already_done`.
 
 A game's `status` is `not_started`, `running`, `stopped`, `on_break`, `finished` or `called_off`.
 Its `period` and `preset` are those being played, or else the next, or the last once it has
@@ -97,17 +98,18 @@ Proved of what every route saves, including any that's added later, and checked 
 - Each change to the current game raises the revision that its displays wait on.
 - Only a venue's operators can change it, its presets or its games.
 
-It's also proved that what's in a venue's saved presets and games can be read only for its own
-operators and displays, and by those checks.
+It's also proved that a route can open a venue's saved presets and games only for that venue's own
+operators and displays.
 
 Where the proofs stop:
 - They trust the library to store rows, to write JSON, and to say whose a session or a key is.
-- They take the machine's time as given. If that's set back, a running clock goes back with it, as
-  far as where it was last started, and a period that ran out with nothing saved since is on again.
-- The rules on saving don't see the request. That each route does the action that it's named for,
-  with the side, the points or the preset that was sent, and replies with that game, is only tested.
-- The keys and counts of a venue's rows aren't hidden from the code. That no reply gives them away
-  to an outsider is only tested, and not for how long a reply takes.
+- They take the machine's time as given. If that's set forward, a running clock jumps on, and its
+  period may end. If it's set back, the clock goes back as far as where it was last started, and
+  waits there. A period or a game that ran out with nothing saved since is then on again.
+- The rules on saving don't see the request or the reply. It's only tested that each route does the
+  action that it's named for, with what was sent, and shows that game as of the present time.
+- It's only tested that an outsider can't learn who a venue's operators are, which displays it has,
+  or how many presets and games. What the time that a reply takes gives away isn't tested.
 
 Also only tested: joining, password reset, that a display's key changes nothing, who may make and
 revoke keys, that live events arrive, the limits, and that saves survive crashes, repeats and

@@ -1,9 +1,12 @@
 import tasks
 import time
 import server/scenarios { kill, move_clock, start }
-import ./preset { Preset }
+import ./preset { Overtime, Preset }
 import ./samples { hockey, soccer }
-import ./scenes { add_game, add_preset, save_preset, open_rink, post_game, with_server }
+import ./scenes {
+  Rink, add_game, add_preset, as_display, log_in, save_preset, open_rink, post_game,
+  register_display, with_server,
+}
 
 with scenarios
 
@@ -196,6 +199,81 @@ test "an equalizer on the final horn is entered as a correction, and leads to ov
     corrected = rink.ann.put("{rink.game}/score", `{"home":1,"away":1}`)
     expect corrected.text_at("status") == "on_break"
     expect corrected.json_at("period.is_overtime") == "true"
+  })
+}
+
+// Regulation has ended 2-2, and sudden death has been on for 40 seconds.
+fn rink_in_overtime() -> Rink {
+  rink = open_rink(hockey)
+  rink.play_periods(3)
+  _ = rink.correct(2, 2)
+  expect rink.press("begin-period").json_at("period.is_overtime") == "true"
+  move_clock(40s)
+  rink
+}
+
+test "when a sudden-death goal is disallowed, the overtime goes on from where it stopped" {
+  with_server(() => {
+    rink = rink_in_overtime()
+    won = rink.score("home")
+    expect won.text_at("status") == "finished" and seconds_at(won, "period.clock_ms") == 260
+
+    move_clock(10m)
+    live = as_display("rink", register_display(log_in("ann"), rink.venue)).stream("/board/events")
+    expect live.next(200ms).contains("changed")
+    resumed = rink.correct(2, 2)
+    expect resumed.text_at("status") == "stopped"
+    expect resumed.json_at("period") == won.json_at("period")
+    expect live.next(200ms).contains("changed")
+
+    expect rink.press("start-clock").text_at("status") == "running"
+    move_clock(60s)
+    result = rink.score("away")
+    expect result.text_at("status") == "finished" and seconds_at(result, "period.clock_ms") == 200
+    expect result.json_at("score") == `{"home":2,"away":3}`
+  })
+}
+
+test "an overtime resumes without an edit that was saved while the game was finished" {
+  with_server(() => {
+    rink = rink_in_overtime()
+    _ = rink.score("home")
+    expect rink.correct(2, 3).text_at("status") == "finished"
+    overtime = Overtime { seconds: 600, break_seconds: 60, sudden_death: true }
+    rink.save(Preset { ..hockey, overtime })
+
+    resumed = rink.correct(2, 2)
+    expect resumed.text_at("status") == "stopped" and resumed.int_at("period.length_ms") == 300_000
+    expect seconds_at(resumed, "period.clock_ms") == 260
+    expect resumed.int_at("preset.version") == 1 and resumed.json_at("pending_preset") == "null"
+  })
+}
+
+test "an overtime that ran out stays finished, however its score is corrected" {
+  with_server(() => {
+    rink = rink_in_overtime()
+    move_clock(260s)
+    for home in [3, 2] {
+      corrected = rink.correct(home, 2)
+      expect corrected.text_at("status") == "finished" and corrected.int_at("period.clock_ms") == 0
+    }
+  })
+}
+
+test "a game is either resumed or replaced, even if both are asked for at once" {
+  with_server(() => {
+    rink = rink_in_overtime()
+    _ = rink.score("home")
+    (corrected, next) = simulate(only: [], () => {
+      tasks.all(() => rink.correct(2, 2), () => post_game(rink.ann, rink.venue, rink.preset_id))
+    })
+
+    if next.status() == 201 {
+      expect corrected.contains("not_the_current_game")
+      expect rink.look().text_at("status") == "finished"
+    } else {
+      expect next.contains("game_not_over") and rink.look().text_at("status") == "stopped"
+    }
   })
 }
 

@@ -91,6 +91,10 @@ pub fn Rink.score(self, side: Str) -> Reply {
   @ann.post("{@game}/points", json.object().put("side", side).finish())
 }
 
+pub fn Rink.correct(self, home: Int, away: Int) -> Reply {
+  @ann.put("{@game}/score", json.object().put("home", home).put("away", away).finish())
+}
+
 pub fn Rink.save(self, preset: Preset) {
   expect save_preset(@ann, @venue, @preset_id, preset).status() == 200
 }

@@ -354,6 +354,21 @@ pub fn Game.after(self, action: Action, now: Moment) -> Game {
   }
 }
 
+// A sudden-death score that's taken back, however much later, leaves the game just as if the clock
+// had been stopped instead.
+pub proof fn disallowed_score_costs_nothing(game: Game, mistake: Action, now: Moment, later: Moment) {
+  require game.at(now).phase is :playing(period) and period.is_sudden_death()
+  require mistake is :score(_, _) | :correct(_)
+
+  claim if game.tried(mistake, now) is some(won) and won.is_over() {
+    won.tried(:correct(game.score), later) == game.tried(:stop_clock, now)
+  }
+}
+
+spec fn Game.tried(self, action: Action, now: Moment) -> Game? {
+  @after(action, now) catch _ { return none }
+}
+
 // An edit that's waiting for the break isn't in force yet.
 fn Game.version_in_force(self) -> Version {
   if @phase is :playing(period) { period.version } else { @latest }

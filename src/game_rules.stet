@@ -40,6 +40,16 @@ fn begins_next(game: Game, begun: Period, now: Moment) -> Bool {
   game.next_period() is some(next) and is_same(next, begun, now)
 }
 
+// No change leaves a game drawn with sudden-death time unplayed. Older data has such draws, and they
+// may be saved again as they are.
+pub fn leaves_no_early_draw(before: Game, after: Game) -> Bool {
+  :finished(last) = after.phase else return true
+  after == before
+    or after.score.home != after.score.away
+    or not last.period.is_sudden_death()
+    or last.period.played >= last.period.length()
+}
+
 // A game that's over keeps the rules that it ended with. One that's called off during a period
 // never reaches a break, so those are the period's.
 pub fn keeps_its_last_rules(before: Game, after: Game, now: Moment) -> Bool {

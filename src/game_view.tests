@@ -1,5 +1,5 @@
 // Compares the scoreboard with a plain one that ticks once a second, as a clock on the wall would.
-import ./game { Action, Side }
+import ./game { Action, Score, Side }
 import ./preset { Direction, Overtime, Preset }
 
 // Everything is tiny, so that a few steps get through a whole game.
@@ -27,7 +27,15 @@ fn Rules.preset(self) -> Preset {
   }
 }
 
-type Step = begin | begin_and_wait(Few) | stop | start | goal(Side) | wait(Few) | save(Rules)
+type Step =
+  | begin
+  | begin_and_wait(Few)
+  | stop
+  | start
+  | goal(Side)
+  | correct(leader: Side?)  // to 1-0, 0-1 or 0-0
+  | wait(Few)
+  | save(Rules)
 
 data Model {
   saved: Rules,
@@ -37,6 +45,7 @@ data Model {
   is_overtime: Bool = false,
   seconds: Int = 0,  // into the period or the break
   lead: Int = 0,
+  has_run_out: Bool = false,  // the period that began last
 }
 
 fn Model.is_in_period(self) -> Bool { @status is :running | :stopped }
@@ -58,15 +67,27 @@ fn Model.begin(edit self) {
   @period += 1
   @in_play = @saved
   @seconds = 0
+  @has_run_out = false
   @status = :running
 }
 
 fn Model.tick(edit self) {
-  if @status is :running | :on_break { @seconds += 1 }
+  if @status is :running or (@status is :on_break | :finished and @has_run_out) { @seconds += 1 }
   if @status is :running and @seconds == @length() {
     @status = :on_break
     @seconds = 0
+    @has_run_out = true
     @finish_if_nothing_follows()
+  }
+}
+
+fn Model.correct(edit self, lead: Int) {
+  if @status is :not_started { return }
+  @lead = lead
+  if @is_overtime and @in_play.extra is :sudden_death and not @has_run_out {
+    if lead != 0 { @status = :finished } else if @status is :finished { @status = :stopped }
+  } else if @status is :finished and lead == 0 {
+    @status = :on_break  // It finishes again unless it's owed its overtime.
   }
 }
 
@@ -79,8 +100,9 @@ fn Model.apply(edit self, step: Step) {
       @lead += if side is :home { 1 } else { -1 }
       if @is_overtime and @in_play.extra is :sudden_death { @status = :finished }
     }
+    :correct(leader) => @correct(if leader is none { 0 } else if leader == :home { 1 } else { -1 })
     :wait(_) => {}
-    :save(rules) => @saved = rules
+    :save(rules) => if @status is not :finished { @saved = rules }
   }
 
   @finish_if_nothing_follows()
@@ -108,6 +130,9 @@ fn game_after(game: Game, step: Step, now: Moment) -> Game {
     :stop => :stop_clock
     :start => :start_clock
     :goal(side) => :score(side, 1)
+    :correct(none) => :correct(Score {})
+    :correct(some(:home)) => :correct(Score { home: 1 })
+    :correct(some(:away)) => :correct(Score { away: 1 })
     :wait(_) => return game
     :save(rules) => {
       return game.with_version(

@@ -161,6 +161,7 @@ fn play(game: Game, action: Action, now: Moment) -> Game {
   claim if succeeds { game_rules.keeps_its_period(game, result, now) }
   claim if succeeds { game_rules.moves_on_in_order(game, result, now) }
   claim if succeeds { game_rules.keeps_its_last_rules(game, result, now) }
+  claim if succeeds { game_rules.leaves_no_early_draw(game, result) }
 
   game.after(action, now) catch refusal { fail conflict_for(refusal) }
 }

@@ -105,6 +105,16 @@ pub State is saved_state.Stored {
     kept_last_rules = tx.keeps_rule("a game that's over keeps its last rules", last_rules)
     proved require kept_last_rules
 
+    played_out = games.all_changes(before.games, ((id, _), old_row, new_row) => {
+      reader = private_rows.read_as(id)
+      was = open(old_row, reader) else return true
+      saved = open(new_row, reader) else return true
+      game_rules.leaves_no_early_draw(was.game, saved.game)
+    })
+
+    kept_played_out = tx.keeps_rule("sudden death is drawn only when time runs out", played_out)
+    proved require kept_played_out
+
     only_current_edited = games.all_changes(before.games, ((id, game_id), old_row, new_row) => {
       old_row is none
         or new_row is none

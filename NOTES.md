@@ -24,9 +24,8 @@
   route says whose id its `registered_by` is. The alternative is to revoke their keys with them.
 - **Should any operator be able to remove the rest?** They can, even the venue's creator, and nobody
   outside the venue can undo that. The alternative is an owner who can't be removed.
-- **Can a game that ended by mistake be resumed?** Only into an overtime that hasn't begun. An edit
-  during a break that leaves too few periods ends the game, and putting the preset back doesn't
-  undo that. A sudden-death goal that's disallowed leaves a draw, with its time unplayed. The
+- **Can a game that ended by mistake be resumed?** Only into overtime. An edit during a break that
+  leaves too few periods ends the game, and putting the preset back doesn't undo that. The
   alternative is a route that reopens a game.
 - **What if the machine's time is changed during a game?** The clock follows it, and no route sets
   a clock right. Setting it back can reopen a game that had run out, which then accepts points. The
@@ -37,7 +36,8 @@
    edit takes effect at the next break.
 2. However much time has passed, the clock shows between zero and the period's length.
 3. Overtime starts only when the preset allows it and regulation has ended level.
-4. A sudden-death overtime ends at the first score.
+4. A sudden-death overtime ends at the first score, and is never in play while a side is ahead.
+   Only a correction to a level score resumes it, with exactly the time that it had left.
 5. A display's key reads only its own venue's presets and games, and changes nothing.
 6. Only a venue's operators can change its presets and games.
 7. Only someone who can read my mail can reset my password, and each code works once.
@@ -55,6 +55,10 @@
 - Of two edits to a preset, the later replaces the earlier. Deleting a preset doesn't affect a game.
 - Points can be added during a break, for a score on the horn. Once the game has finished only a
   correction is accepted, and one that leaves regulation level gives the game its overtime.
+- If sudden death ended an overtime before its time ran out, a correction to any level score resumes
+  it, however much later. It's `stopped`, with the version that it began with. An edit that was
+  pending before the score is pending again, and one saved while it was finished never reaches it.
+  An overtime that ran out stays finished, and a game that's called off or replaced isn't resumed.
 - A game has to be finished or called off before it's replaced or deleted. Once replaced, it can't
   be changed.
 - A display hears that a period has run out within about a second.

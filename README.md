@@ -57,7 +57,7 @@ the board, the presets and the games.
 | `POST /games/:id/begin-period` | | Begins the next period or overtime, with its clock running |
 | `POST /games/:id/stop-clock`, `/start-clock`, `/call-off` | | |
 | `POST /games/:id/points` | `side` (`home` or `away`), `points` (1 if left out) | Adds to the score |
-| `PUT /games/:id/score` | `home`, `away` | Corrects the score |
+| `PUT /games/:id/score` | `home`, `away` | Corrects the score. A level one resumes an overtime that sudden death ended early |
 | `GET`, `POST /displays` and `DELETE /displays/:id` | `name`, and `password` if the login is over ten minutes old | Replies with the display's `key`, just this once |
 | `GET`, `POST /operators` and `DELETE /operators/:id` | `name` | Shares the venue with someone who has joined |
 
@@ -83,7 +83,10 @@ Proved of how a game is played and shown, for every preset, game and time:
 - Regulation has as many periods as the preset says. Overtime follows if the preset has one and the
   score is level, and never otherwise. A game that's waiting for a period can always begin it.
 - Points go to the side that scored, a correction sets the score, and no other action or edit moves
-  it. A sudden-death overtime ends at the first score with that side ahead, and nothing restarts it.
+  it. A sudden-death overtime ends at the first score with that side ahead, and is never in play
+  while a side is ahead.
+- If that score ended it early, a correction to a level score resumes it, and nothing else does. It's
+  then stopped, with the version that it began with and exactly the time that it had left.
 - The score, status and period that are sent are the game's own. A break counts down in real time
   from the length that the preset gives it, and rests at zero.
 
@@ -94,6 +97,7 @@ Proved of what every route saves, including any that's added later, and checked 
   A game's rules come from nowhere else.
 - A game that has finished or been called off keeps its rules. Calling it off during a period leaves
   it with that period's, even if an edit was waiting.
+- No change leaves a sudden-death overtime drawn with time unplayed, or resumes one that ran out.
 - A game isn't replaced or deleted until it's over, and only the current one can be changed.
 - Each change to the current game raises the revision that its displays wait on.
 - Only a venue's operators can change it, its presets or its games.

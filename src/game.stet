@@ -1,5 +1,6 @@
 // A game, from its first period to its result. Nothing here reads the time or the store.
 import server/store
+import ./game_rules
 import ./period { Period, Stage }
 import ./preset { Preset, Version }
 
@@ -71,6 +72,12 @@ spec fn is_owed_overtime(last: Ended, preset: Preset, score: Score) -> Bool {
   last.period.stage is :regulation(number)
     and number >= preset.periods
     and preset.overtime is not none
+    and score.home == score.away
+}
+
+spec fn is_owed_rest_of_overtime(last: Ended, score: Score) -> Bool {
+  last.period.is_sudden_death()
+    and last.period.elapsed(last.at) < last.period.length()
     and score.home == score.away
 }
 
@@ -175,6 +182,7 @@ pub fn Game.with_version(self, take version: Version, now: Moment) -> Game {
   }
 
   claim if before.phase is :on_break(_) { result.is_rightly_decided() }
+  claim game_rules.leaves_no_early_draw(self, result)
 
   game = @at(now)
   match game.phase {
@@ -197,10 +205,15 @@ pub fn Game.after(self, action: Action, now: Moment) -> Game {
     }
   }
 
-  // A period keeps one version from start to end, and a new one begins with the latest.
+  // A period keeps one version from start to end, and a new one begins with the latest. One that's
+  // resumed has exactly the time that it had left.
   claim if succeeds and result.phase is :playing(period) {
     if before.phase is :playing(earlier) {
       period.version == earlier.version and period.stage == earlier.stage
+    } else if before.phase is :finished(last) {
+      period.version == last.period.version
+        and period.stage == last.period.stage
+        and (every later: Moment { period.elapsed(later) == last.period.elapsed(last.at) })
     } else {
       action is :begin_period and period.version == @latest and period.elapsed(now) == 0s
     }
@@ -231,6 +244,7 @@ pub fn Game.after(self, action: Action, now: Moment) -> Game {
       }
       :stop_clock => every later: Moment { period.elapsed(later) == period.elapsed(now) }
       :score(_, _) | :correct(_) | :call_off => result.phase == before.phase
+        or (before.phase is :finished(_) and period.running_since is none)
     }
   }
 
@@ -250,7 +264,7 @@ pub fn Game.after(self, action: Action, now: Moment) -> Game {
 
   // Overtime begins only if the preset has one, and regulation has ended level.
   claim if succeeds
-      and before.phase is not :playing(_)
+      and before.phase is :not_started | :on_break(_)
       and result.phase is :playing(period)
       and period.stage is :overtime {
     period.version.preset.overtime is not none
@@ -271,12 +285,15 @@ pub fn Game.after(self, action: Action, now: Moment) -> Game {
       and (result.phase == :on_break(last) or result.phase == :finished(last))
   }
 
-  // A finished game goes on only if a correction shows that it's owed its overtime.
+  // A finished game goes on only if a correction shows that it's owed its overtime, or the rest of
+  // one that sudden death ended.
   claim if succeeds and before.phase is :finished(last) {
     action is :correct(score)
       and result.phase
         == if is_owed_overtime(last, @latest.preset, score) {
           :on_break(last)
+        } else if is_owed_rest_of_overtime(last, score) {
+          :playing(last.period.stopped(last.at))
         } else {
           before.phase
         }
@@ -325,9 +342,9 @@ pub fn Game.after(self, action: Action, now: Moment) -> Game {
     period.is_sudden_death() and result.score.home != result.score.away
   }
 
-  // Nothing restarts a game whose overtime has ended.
+  // Nothing restarts an overtime that ran out.
   claim if succeeds and before.phase is :finished(last) and last.period.stage is :overtime {
-    result.phase == before.phase
+    result.phase == before.phase or last.period.elapsed(last.at) < last.period.length()
   }
 
   // A game that's waiting for a period can always begin it, and it's the one that was on show.
@@ -356,7 +373,12 @@ pub fn Game.after(self, action: Action, now: Moment) -> Game {
 
 // A sudden-death score that's taken back, however much later, leaves the game just as if the clock
 // had been stopped instead.
-pub proof fn disallowed_score_costs_nothing(game: Game, mistake: Action, now: Moment, later: Moment) {
+pub proof fn disallowed_score_costs_nothing(
+  game: Game,
+  mistake: Action,
+  now: Moment,
+  later: Moment,
+) {
   require game.at(now).phase is :playing(period) and period.is_sudden_death()
   require mistake is :score(_, _) | :correct(_)
 
@@ -393,8 +415,14 @@ fn Game.with_score(self, score: Score, now: Moment) -> Game {
 }
 
 // A score on the final horn is entered after the game has finished. If it turns out that regulation
-// ended level, the game gets its overtime.
+// ended level, the game gets its overtime. If the score that ended sudden death is taken back, the
+// overtime goes on from where its clock stopped.
 fn Game.with_final_score(self, last: Ended, score: Score) -> Game {
+  period = last.period.stopped(last.at)
+  if period.is_sudden_death() and period.played < period.length() and score.home == score.away {
+    return Game { ..self, score, phase: :playing(period) }
+  }
+
   needs_overtime = stage_after(last.period.stage, @latest.preset, score) == :overtime
   Game { ..self, score, phase: if needs_overtime { :on_break(last) } else { :finished(last) } }
 }

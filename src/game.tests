@@ -125,7 +125,7 @@ test "sudden death stays sudden death, whatever is saved during it" {
   expect play.phase() is :finished(_)
 }
 
-test "a correction doesn't restart a sudden death that has ended" {
+test "a correction can end a sudden death, and one to any level score resumes it" {
   var play = Play(hockey)
   play.play_periods(3)
   play.act(:begin_period)
@@ -133,8 +133,36 @@ test "a correction doesn't restart a sudden death that has ended" {
   expect play.phase() is :playing(_)
   play.act(:correct(Score { home: 3, away: 2 }))
   expect play.phase() is :finished(_)
-  play.act(:correct(Score { home: 2, away: 2 }))
+  level = each(0, 2, 3)
+  play.act(:correct(Score { home: level, away: level }))
+  expect play.phase() is :playing(period) and period.clock(play.now + 1h) == 5m
+}
+
+test "sudden death resumes with what it had left, even a millisecond, and can do so again" {
+  var play = Play(hockey)
+  play.play_periods(3)
+  play.act(:begin_period)
+  for (played, left) in [(2m, 3m), (3m - 1ms, 1ms)] {
+    play.wait(played)
+    play.act(:score(:home, 1))
+    play.wait(each(0s, -1h, 24h * 365))
+    play.act(:correct(Score {}))
+    play.wait(1h)
+    expect play.phase() is :playing(period) and period.clock(play.now) == left
+    play.act(:start_clock)
+  }
+
+  play.wait(1ms)
+  play.act(:correct(Score {}))
   expect play.phase() is :finished(_)
+}
+
+test "a sudden death that was called off isn't resumed" {
+  var play = Play(hockey)
+  play.play_periods(3)
+  play.act(:begin_period)
+  play.act(:call_off)
+  expect play.act(:correct(Score {})) fails Refusal.game_over
 }
 
 test "a correction is judged by the game's own rules, and not by an edit saved after it finished" {

@@ -24,7 +24,7 @@ fn is_same(period: Period, kept: Period, now: Moment) -> Bool {
 }
 
 // Between periods, a game can begin the one that's due, but can't skip one, go back or rewrite the
-// one that has ended.
+// one that has ended. A sudden death that ended early can resume, just as it was left.
 pub fn moves_on_in_order(before: Game, after: Game, now: Moment) -> Bool {
   (was, is_now) = (before.at(now), after.at(now))
   match (was.phase, is_now.phase) {
@@ -32,6 +32,8 @@ pub fn moves_on_in_order(before: Game, after: Game, now: Moment) -> Bool {
     (:not_started | :on_break(_), :playing(begun)) => begins_next(was, begun, now)
     (:not_started | :on_break(_) | :called_off, :called_off) | (:not_started, :not_started) => true
     (:on_break(last) | :finished(last), :on_break(kept) | :finished(kept)) => kept == last
+    (:finished(last), :playing(resumed)) =>
+      resumed.is_sudden_death() and resumed == last.period.stopped(last.at)
     else => false
   }
 }
@@ -40,14 +42,14 @@ fn begins_next(game: Game, begun: Period, now: Moment) -> Bool {
   game.next_period() is some(next) and is_same(next, begun, now)
 }
 
-// No change leaves a game drawn with sudden-death time unplayed. Older data has such draws, and they
-// may be saved again as they are.
+// No change leaves a game drawn with sudden-death time unplayed. Older data has such draws, and
+// they may be saved again as they are.
 pub fn leaves_no_early_draw(before: Game, after: Game) -> Bool {
   :finished(last) = after.phase else return true
   after == before
     or after.score.home != after.score.away
     or not last.period.is_sudden_death()
-    or last.period.played >= last.period.length()
+    or last.period.elapsed(last.at) == last.period.length()
 }
 
 // A game that's over keeps the rules that it ended with. One that's called off during a period

@@ -1,6 +1,6 @@
 // These tests break each rule in `State.rules` on purpose. The routes never do, so nothing else
 // would notice if a rule were weakened or removed.
-import ./game { Action, Score }
+import ./game { Action, Score, with_forged_score }
 import ./preset { Preset }
 import ./samples { hockey, soccer }
 
@@ -121,7 +121,28 @@ test "sudden death can be cut short, but only by a side that's ahead" {
   game = begun(4, 1m)
   won = game.after(:score(:away, 1), noon)
   expect broken_by_storing(game, won) == ""
-  expect broken_by_storing(game, won.after(:correct(Score {}), noon)) == in_order
+  expect broken_by_storing(game, with_forged_score(won, Score {})) == in_order
+}
+
+test "sudden death resumes only as it was left, and only if it had time left" {
+  game = begun(4, 2m)
+  won = game.after(:score(:away, 1), noon - 1m)
+  resumed = won.after(:correct(Score {}), noon)
+  expect broken_by_storing(won, resumed) == ""
+  for bad in [resumed.after(:start_clock, noon), game.after(:stop_clock, noon), begun(4, 0s)] {
+    expect broken_by_storing(won, bad) == in_order
+  }
+
+  expect broken_by_storing(begun(4, 1h), resumed) == in_order
+}
+
+test "sudden death is drawn only when time runs out" {
+  won = begun(4, 1m).after(:score(:away, 1), noon)
+  drawn = with_forged_score(won, Score {})
+  expect broken_by_storing(won, drawn) == "sudden death is drawn only when time runs out"
+
+  // Such a draw in older data can still be saved as it is, or resumed.
+  expect broken_by_storing(drawn, each(drawn, drawn.after(:correct(Score {}), noon))) == ""
 }
 
 test "between periods, only the next one can begin" {

@@ -52,7 +52,7 @@ the board, the presets and the games.
 |-|-|-|
 | `GET /board` | | The current game |
 | `GET /board/events` | | Server-sent events. Fetch the board again at each `changed` |
-| `GET`, `POST /presets` and `GET`, `PUT`, `DELETE /presets/:id` | A preset, as above | `direction` is `up` or `down`, there's one break between each two periods, and `overtime` is optional |
+| `GET`, `POST /presets` and `GET`, `PUT`, `DELETE /presets/:id` | A preset, as above | `direction` is `up` or `down`, there's one break between each two periods, and `overtime` is optional. A `PUT` that would cut the current game short needs `?cut_game_short=true` |
 | `GET`, `POST /games` and `GET`, `DELETE /games/:id` | `preset_id` | A new game becomes the current one |
 | `POST /games/:id/begin-period` | | Begins the next period or overtime, with its clock running |
 | `POST /games/:id/stop-clock`, `/start-clock`, `/call-off` | | |
@@ -72,6 +72,10 @@ waiting for the break is its `pending_preset`. `period.clock_ms` and `break_left
 reply. A display ticks them on by itself, while the game is `running` or `on_break`, and stops at
 zero or at `period.length_ms`.
 
+An edit gets 409 `cuts_game_short`, and saves nothing, if it would take away all the regulation
+periods that a game under way has still to begin, or its overtime when only that is left. Send it
+again with `?cut_game_short=true` if that's what you meant.
+
 ## What's proved, and what's tested
 
 Proved of how a game is played and shown, for every preset, game and time:
@@ -80,6 +84,9 @@ Proved of how a game is played and shown, for every preset, game and time:
   back. A period ends when its time runs out, and sooner only by sudden death or being called off.
 - An edit that's saved during a period doesn't change its clock, its rules or when it ends, and is
   shown as pending. One that's saved after the game is over doesn't change the game.
+- A game refuses an edit just if it would cut the game short and isn't confirmed. No unconfirmed edit
+  makes a game finish, either at once or when the period runs out. It's only tested that the
+  confirmation is the one in the request, and that a refused edit stays out of the library.
 - Regulation has as many periods as the preset says. Overtime follows if the preset has one and the
   score is level, and never otherwise. A game that's waiting for a period can always begin it.
 - Points go to the side that scored, a correction sets the score, and no other action or edit moves

@@ -33,6 +33,7 @@ pub type Refusal =
   | no_period_in_progress
   | game_over
   | score_too_high
+  | cuts_game_short
 
 // A stored game doesn't notice that its period has run out, so look at it through `at`.
 pub type Game {
@@ -79,6 +80,24 @@ spec fn is_owed_rest_of_overtime(last: Ended, score: Score) -> Bool {
   last.period.is_sudden_death()
     and last.period.elapsed(last.at) < last.period.length()
     and score.home == score.away
+}
+
+// The regulation period that began last, or none if the game hasn't begun, is in overtime or is
+// over.
+spec fn Game.period_reached(self) -> Int? {
+  match @phase {
+    :playing(period) if period.stage is :regulation(number) => number
+    :on_break(last) if last.period.stage is :regulation(number) => number
+    else => none
+  }
+}
+
+// An edit takes away all the periods that were still to begin, or the overtime if only that was
+// left.
+spec fn cuts_short(reached: Int, was: Preset, edited: Preset) -> Bool {
+  loses_overtime = was.overtime is not none and edited.overtime is none
+  edited.periods <= reached < was.periods
+    or (max(was.periods, edited.periods) <= reached and loses_overtime)
 }
 
 // A game is on a break if there's more to play, and has finished if there isn't.
@@ -168,28 +187,67 @@ pub fn Game.at(self, now: Moment) -> Game {
 // The game once an edit of its preset has been saved. During a period the edit only waits in
 // `latest`. During a break it takes effect, and so may end the game by removing what was to follow.
 // A game that's over keeps its rules, which also decide whether a correction leads to overtime.
-pub fn Game.with_version(self, take version: Version, now: Moment) -> Game {
+// Pass `may_cut_short` only if the operator has confirmed that.
+pub fn Game.with_version(
+  self,
+  take version: Version,
+  now: Moment,
+  may_cut_short: Bool = false,
+) -> Game {
   spec before = @at(now)
   claim never panics
-  claim result.score == @score
-  claim if before.is_over() { result == before } else { result.latest == version }
 
-  // An edit doesn't touch the period in progress, begin one, or restart a game that's over.
-  claim if before.phase is :on_break(last) {
-    result.phase == :on_break(last) or result.phase == :finished(last)
-  } else {
-    result.phase == before.phase
+  // It's refused just if it would cut the game short, and that hasn't been confirmed.
+  claim fails
+    == (not may_cut_short
+      and before.period_reached() is some(reached)
+      and cuts_short(reached, @latest.preset, version.preset))
+
+  // So without that, no edit ends a game, at once or when the period runs out.
+  claim if succeeds and not may_cut_short {
+    every later: Moment {
+      if result.at(later).is_over() { before.at(later).is_over() }
+    }
   }
 
-  claim if before.phase is :on_break(_) { result.is_rightly_decided() }
-  claim game_rules.leaves_no_early_draw(self, result)
+  claim if succeeds { result.score == @score }
+  claim if succeeds {
+    if before.is_over() { result == before } else { result.latest == version }
+  }
+
+  // An edit doesn't touch the period in progress, begin one, or restart a game that's over.
+  claim if succeeds {
+    if before.phase is :on_break(last) {
+      result.phase == :on_break(last) or result.phase == :finished(last)
+    } else {
+      result.phase == before.phase
+    }
+  }
+
+  claim if succeeds and before.phase is :on_break(_) { result.is_rightly_decided() }
+  claim if succeeds { game_rules.leaves_no_early_draw(self, result) }
 
   game = @at(now)
+  if game.is_cut_short_by(version.preset) and not may_cut_short { fail Refusal.cuts_game_short }
   match game.phase {
     :on_break(last) => decide(last, version, game.score)
     :finished(_) | :called_off => game
     :not_started | :playing(_) => Game { ..game, latest: version }
   }
+}
+
+// The score may yet change, so it plays no part in this.
+fn Game.is_cut_short_by(self, edited: Preset) -> Bool {
+  stage = match @phase {
+    :playing(period) => period.stage
+    :on_break(last) => last.period.stage
+    :not_started | :finished(_) | :called_off => return false
+  }
+
+  :regulation(number) = stage else return false
+  if number < edited.periods { return false }
+  number < @latest.preset.periods
+    or (@latest.preset.overtime is not none and edited.overtime is none)
 }
 
 pub fn Game.after(self, action: Action, now: Moment) -> Game {

@@ -8,8 +8,9 @@ fn Play.new(preset: Preset) -> Play { Play { game: Game(Version { number: 1, pre
 
 fn Play.act(edit self, action: Action) { @game = @game.after(action, @now) }
 
-fn Play.save(edit self, preset: Preset) {
-  @game = @game.with_version(Version { number: @game.latest.number + 1, preset }, @now)
+fn Play.save(edit self, preset: Preset, may_cut_short: Bool = false) {
+  @game =
+    @game.with_version(Version { number: @game.latest.number + 1, preset }, @now, may_cut_short)
 }
 
 fn Play.wait(edit self, time: Duration) { @now += time }
@@ -91,7 +92,7 @@ test "an edit in the last period decides whether there's overtime" {
   var play = Play(hockey)
   play.play_periods(2)
   play.act(:begin_period)
-  play.save(Preset { ..hockey, overtime: none })
+  play.save(Preset { ..hockey, overtime: none }, may_cut_short: true)
   play.wait(20m)
   expect play.phase() is :finished(_)
 }
@@ -110,10 +111,31 @@ test "an edit that's saved just as the game finishes doesn't restart it" {
 test "an edit that leaves fewer periods than have been played ends regulation" {
   var play = Play(hockey)
   play.play_periods(2)
-  play.save(Preset { ..hockey, periods: 1, break_seconds: [] })
+  play.save(Preset { ..hockey, periods: 1, break_seconds: [] }, may_cut_short: true)
   expect play.game.next_period()?.stage == :overtime
-  play.save(soccer)
+  play.save(soccer, may_cut_short: true)
   expect play.phase() is :finished(_)
+}
+
+test "an edit is compared with one that's waiting, and not with the period's own rules" {
+  var play = Play(hockey)
+  play.play_periods(2)
+  play.act(:begin_period)
+  play.save(Preset { ..hockey, periods: 4, break_seconds: [1, 1, 1] })
+  expect play.save(hockey) fails Refusal.cuts_game_short
+
+  // What has been confirmed once needn't be confirmed again.
+  play.save(soccer, may_cut_short: true)
+  play.save(Preset { ..soccer, periods: 1, break_seconds: [] })
+}
+
+test "removing the overtime in the break before it needs confirming, but shortening it doesn't" {
+  var play = Play(hockey)
+  play.play_periods(3)
+  expect play.save(Preset { ..hockey, overtime: none }) fails Refusal.cuts_game_short
+  overtime = Overtime { seconds: 1, break_seconds: 0, sudden_death: false }
+  play.save(Preset { ..soccer, overtime })
+  expect play.game.next_period()?.stage == :overtime
 }
 
 test "sudden death stays sudden death, whatever is saved during it" {

@@ -148,7 +148,7 @@ fn status_of(game: Game) -> Status {
 pub proof fn edit_spares_the_period(game: Game, saved: Version, now: Moment, later: Moment) {
   require game.at(now).phase is :playing(_)
 
-  spec edited = game.with_version(saved, now)
+  spec edited = game.with_version(saved, now, may_cut_short: true)
   spec (shown, unedited) = (GameView("", "", edited, later), GameView("", "", game, later))
   claim (edited.at(later).phase is :playing(_)) == (game.at(later).phase is :playing(_))
   claim if game.at(later).phase is :playing(_) {

@@ -35,7 +35,7 @@ type Step =
   | goal(Side)
   | correct(leader: Side?)  // to 1-0, 0-1 or 0-0
   | wait(Few)
-  | save(Rules)
+  | save(Rules, may_cut_short: Bool)
 
 data Model {
   saved: Rules,
@@ -91,6 +91,13 @@ fn Model.correct(edit self, lead: Int) {
   }
 }
 
+fn Model.is_cut_short_by(self, rules: Rules) -> Bool {
+  if @status is :not_started or @is_overtime { return false }
+  (was_to_begin, would_begin) = (@period < @saved.periods, @period < rules.periods)
+  removes_overtime = @saved.extra is not :no_overtime and rules.extra is :no_overtime
+  (was_to_begin and not would_begin) or (not was_to_begin and not would_begin and removes_overtime)
+}
+
 fn Model.apply(edit self, step: Step) {
   match step {
     :begin | :begin_and_wait(_) => @begin()
@@ -102,7 +109,11 @@ fn Model.apply(edit self, step: Step) {
     }
     :correct(leader) => @correct(if leader is none { 0 } else if leader == :home { 1 } else { -1 })
     :wait(_) => {}
-    :save(rules) => if @status is not :finished { @saved = rules }
+    :save(rules, may_cut_short) => {
+      if @status is not :finished and (may_cut_short or not @is_cut_short_by(rules)) {
+        @saved = rules
+      }
+    }
   }
 
   @finish_if_nothing_follows()
@@ -134,11 +145,9 @@ fn game_after(game: Game, step: Step, now: Moment) -> Game {
     :correct(some(:home)) => :correct(Score { home: 1 })
     :correct(some(:away)) => :correct(Score { away: 1 })
     :wait(_) => return game
-    :save(rules) => {
-      return game.with_version(
-        Version { number: game.latest.number + 1, preset: rules.preset() },
-        now,
-      )
+    :save(rules, may_cut_short) => {
+      version = Version { number: game.latest.number + 1, preset: rules.preset() }
+      return game.with_version(version, now, may_cut_short) catch _ { game }
     }
   }
 

@@ -137,11 +137,15 @@ pub fn pass_on_edit(
   preset_id: Str,
   version: Version,
   now: Moment,
+  may_cut_short: Bool,
 ) {
   (id, current) = viewer.current_game(state) else return
   if current.preset_id != preset_id { return }
-  saved = SavedGame { ..current, game: current.game.with_version(version, now) }
-  save_current(edit state, viewer, id, saved)
+  game = current.game.with_version(version, now, may_cut_short) catch refusal {
+    fail conflict_for(refusal)
+  }
+
+  save_current(edit state, viewer, id, SavedGame { ..current, game })
 }
 
 fn act(caller: SignedIn<Text>, request: Request, venue: Str, id: Str, action: Action) -> Response {
@@ -193,5 +197,6 @@ fn conflict_for(refusal: Refusal) -> error.Error {
     :no_period_in_progress => error.conflict(code: "no_period_in_progress")
     :game_over => error.conflict(code: "game_over")
     :score_too_high => error.conflict(code: "score_too_high")
+    :cuts_game_short => error.conflict(code: "cuts_game_short")
   }
 }

@@ -5,7 +5,7 @@ import ./preset { Overtime, Preset }
 import ./samples { hockey, soccer }
 import ./scenes {
   Rink, add_game, add_preset, as_display, log_in, save_preset, open_rink, post_game,
-  register_display, with_server,
+  register_display, sign_up, with_server,
 }
 
 with scenarios
@@ -127,6 +127,116 @@ test "an edit before the game or during a break takes effect at once" {
     rink.play_periods(each(0, 1))
     rink.save(short_hockey)
     expect rink.look().int_at("period.length_ms") == 60_000
+  })
+}
+
+const one_period: Preset = Preset { ..hockey, periods: 1, break_seconds: [] }
+const two_periods: Preset = Preset { ..hockey, periods: 2, break_seconds: [600] }
+const no_overtime: Preset = Preset { ..hockey, overtime: none }
+
+fn is_cutting_short(reply: scenarios.Reply) -> Bool {
+  reply.status() == 409 and reply.text_at("error") == "cuts_game_short"
+}
+
+test "an edit that would end the game changes nothing until it's confirmed" {
+  with_server(() => {
+    rink = open_rink(hockey)
+    rink.play_periods(1)
+    _ = rink.score("home")
+    for query in ["", "?cut_game_short=false"] {
+      expect is_cutting_short(rink.try_saving(one_period, query))
+    }
+
+    expect rink.ann.get("{rink.venue}/presets/{rink.preset_id}").int_at("version") == 1
+    shown = rink.look()
+    expect shown.text_at("status") == "on_break" and shown.int_at("period.number") == 2
+    expect shown.json_at("preset.rules") == json.encode(hockey)
+
+    expect rink.try_saving(two_periods).int_at("version") == 2
+    for value in ["yes", "1", "0", "on", "TRUE", ""] {
+      for preset in [one_period, hockey] {
+        expect rink.try_saving(preset, "?cut_game_short={value}").status() == 400
+      }
+    }
+
+    expect rink.try_saving(one_period, "?cut_game_short=true").int_at("version") == 3
+    expect rink.look().text_at("status") == "finished"
+  })
+}
+
+test "only the venue's operators can cut its game short, or learn that an edit would" {
+  with_server(() => {
+    rink = open_rink(hockey)
+    (display, bo) = (rink.add_display(), sign_up("bo"))
+    rink.play_periods(1)
+    path = "{rink.venue}/presets/{rink.preset_id}{each("", "?cut_game_short=true")}"
+    expect bo.put(path, json.encode(one_period)).status() == 404
+    expect display.put(path, json.encode(one_period)).status() == 401
+    expect rink.look().int_at("preset.version") == 1
+  })
+}
+
+test "with a period still to begin, an edit can remove the overtime but not that period" {
+  with_server(() => {
+    rink = open_rink(hockey)
+    rink.play_periods(1)
+    _ = rink.press("begin-period")
+    expect is_cutting_short(rink.try_saving(two_periods))
+    query = each("", "?cut_game_short=false", "?cut_game_short=true")
+    expect rink.try_saving(no_overtime, query).status() == 200
+    expect rink.look().json_at("pending_preset.rules") == json.encode(no_overtime)
+  })
+}
+
+test "in the last period, removing the overtime needs confirming unless a period is added" {
+  with_server(() => {
+    rink = open_rink(hockey)
+    rink.play_periods(2)
+    _ = rink.press("begin-period")
+    _ = rink.correct(5, 0)
+    expect is_cutting_short(rink.try_saving(no_overtime))
+    rink.save(Preset { ..no_overtime, periods: 4, break_seconds: [600, 900, 600] })
+  })
+}
+
+test "an edit needs no confirming unless its own game is in regulation" {
+  with_server(() => {
+    shortest = Preset { ..one_period, overtime: none }
+    var rink = open_rink(hockey)
+    match each("not started", "in overtime", "finished", "called off", "by another preset") {
+      "not started" => {}
+      "in overtime" => {
+        rink.play_periods(3)
+        expect rink.press("begin-period").json_at("period.is_overtime") == "true"
+      }
+      "finished" => rink.play_periods(4)
+      "called off" => {
+        rink.play_periods(1)
+        _ = rink.press("call-off")
+      }
+      else => {
+        rink.play_periods(1)
+        rink.preset_id = add_preset(rink.ann, rink.venue, hockey)
+      }
+    }
+
+    rink.save(shortest)
+  })
+}
+
+test "an edit that's saved as a period begins is judged by the period that it finds" {
+  with_server(() => {
+    rink = open_rink(hockey)
+    rink.play_periods(1)
+    (began, saved) = simulate(only: [], () => {
+      tasks.all(() => rink.press("begin-period"), () => rink.try_saving(two_periods))
+    })
+
+    if began.int_at("preset.version") == 1 {
+      expect is_cutting_short(saved) and rink.look().json_at("pending_preset") == "null"
+    } else {
+      expect saved.status() == 200
+    }
   })
 }
 

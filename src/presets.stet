@@ -52,12 +52,30 @@ fn create(caller: SignedIn<Text>, request: Request, venue: Str, preset: Preset) 
   })
 }
 
-fn save(caller: SignedIn<Text>, request: Request, venue: Str, id: Str, preset: Preset) -> Response {
+// A Bool in a query would also accept words such as "yes" and "1".
+type Answer = yes | no
+
+Answer is http.Query {
+  yes as "true"
+  no as "false"
+}
+
+data Confirmation is http.Query { cut_game_short: Answer = :no }
+
+fn save(
+  caller: SignedIn<Text>,
+  request: Request,
+  venue: Str,
+  id: Str,
+  confirmation: Confirmation,
+  preset: Preset,
+) -> Response {
   database.write(request, caller, (state, tx) => {
     viewer = access.writer_for(state, tx, venue)
     version = Version { number: viewer.preset(state, id).number + 1, preset }
     state.presets.put((venue, id), Private(venue, version))
-    games.pass_on_edit(edit state, viewer, id, version, tx.now)
+    may_cut_short = confirmation.cut_game_short is :yes
+    games.pass_on_edit(edit state, viewer, id, version, tx.now, may_cut_short)
     http.json_of(200, PresetView(id, version))
   })
 }

@@ -95,9 +95,11 @@ pub fn Rink.correct(self, home: Int, away: Int) -> Reply {
   @ann.put("{@game}/score", json.object().put("home", home).put("away", away).finish())
 }
 
-pub fn Rink.save(self, preset: Preset) {
-  expect save_preset(@ann, @venue, @preset_id, preset).status() == 200
+pub fn Rink.try_saving(self, preset: Preset, query: Str = "") -> Reply {
+  @ann.put("{@venue}/presets/{@preset_id}{query}", json.encode(preset))
 }
+
+pub fn Rink.save(self, preset: Preset) { expect @try_saving(preset).status() == 200 }
 
 pub fn Rink.look(self) -> Reply { @ann.get(@game) }
 

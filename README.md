@@ -16,6 +16,11 @@ changes. An edit that's saved during a period takes effect at the next break.
 | `MAIL_FROM` | The address that mail is sent from |
 | `HOST`, `PORT`, `HOSTS` | Where it listens (127.0.0.1:8080), and the names that it answers to |
 | `DATA` | The folder for its data (`data`) |
+| `VENUE_CREATORS` | The email addresses that may create venues, separated by commas, in any case. If it's unset, anyone may |
+
+**If strangers can reach your service, set `VENUE_CREATORS`.** Anyone can join, and whoever can create
+a venue can fill the server, or leave the venue on someone else's list. The setting doesn't remove
+venues that already exist, so set it from the start.
 
 Replace each word in capitals with the value from an earlier reply. CODE is in the mail.
 
@@ -41,7 +46,7 @@ Replace each word in capitals with the value from an earlier reply. CODE is in t
 | `POST /join` | `name`, `password`, `code` | Replies with a `token` |
 | `POST /login` | `name`, `password` | Replies with a `token`, which `POST /logout` ends |
 | `POST /reset` | `code`, `password` | Sets a new password |
-| `GET`, `POST /venues` | `name` | The caller's venues |
+| `GET`, `POST /venues` | `name` | The caller's venues. Someone whom `VENUE_CREATORS` leaves out gets 403 `not_a_venue_creator` from `POST` |
 | `GET /board`, `GET /board/events` | | For a display: its own venue's board |
 | `GET /healthz` | | |
 
@@ -108,6 +113,8 @@ Proved of what every route saves, including any that's added later, and checked 
 - A game isn't replaced or deleted until it's over, and only the current one can be changed.
 - Each change to the current game raises the revision that its displays wait on.
 - Only a venue's operators can change it, its presets or its games.
+- No venue is created unless its creator passes the check against `VENUE_CREATORS`. Reading that
+  setting, and matching its addresses to accounts, are only tested.
 
 It's also proved that a route can open a venue's saved presets and games only for that venue's own
 operators and displays.

@@ -1,6 +1,7 @@
 // Who may do what. Handlers can look inside a venue's rows only through a Viewer. Another venue's
 // rows get 404, as if they didn't exist.
 import error
+import settings
 import server/api_keys
 import server/http { SignedIn }
 import server/members { Members }
@@ -8,6 +9,7 @@ import server/private_rows { Private, Reader }
 import server/saved_state { Tx }
 import ./preset { Version }
 import ./state { SavedGame, State, Venue }
+import ./venue_creators { VenueCreators }
 
 // A display's key gets 401 from every route that isn't under one of these.
 pub const displays_too: http.Options = http.Options { caller_kinds: ["_", "team_key"] }
@@ -47,6 +49,13 @@ pub fn writer_for(state: State, tx: Tx, venue_id: Str) -> Viewer {
 
   if not state.operators.has((venue_id, tx.user_id)) { fail error.not_found() }
   Viewer { reader: private_rows.read_as(venue_id) }
+}
+
+// Use this inside a change that creates a venue.
+pub fn check_venue_creator(tx: Tx) {
+  if not settings.Given<VenueCreators>.get().includes(tx.members, tx.user_id) {
+    fail error.forbidden(code: "not_a_venue_creator")
+  }
 }
 
 pub fn Viewer.venue_id(self) -> Str { @reader.owner }

@@ -21,6 +21,7 @@ import ./mailing
 import ./operators
 import ./presets
 import ./state { database }
+import ./venue_creators
 import ./venues
 
 // A venue's rows can only be read through access.stet, whose claims say whom it lets in, and by the
@@ -58,9 +59,10 @@ fn main() {
   http_config.validate(host)
   mail_sender = mailing.sender_from_settings()
   _ = mailing.relay_from_settings()
+  creators = venue_creators.from_settings()
 
   store_options = saved_state.Options { members: members.Options { names: :confirmed_emails } }
-  with saved_state.Store = database.open(store_options) {
+  with settings.Given = settings.give(creators), saved_state.Store = database.open(store_options) {
     cores.each(config.core_count(port), _ => {
       with mail.Transport = mailing.relay_from_settings() {
         http.serve(

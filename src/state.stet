@@ -1,4 +1,5 @@
 // The stored data, and the rules that every change to it has to follow.
+import settings
 import server/private_rows { Private, Reader }
 import server/saved_state { Tx }
 import server/store
@@ -6,6 +7,7 @@ import ./game { Game }
 import ./game_rules
 import ./name { Name }
 import ./preset { Version }
+import ./venue_creators { VenueCreators }
 
 // `board_revision` rises with each saved change to what the venue's displays show.
 pub data Venue { name: Name, creator: Text, current_game: Text? = none, board_revision: Int = 0 }
@@ -58,6 +60,13 @@ pub State is saved_state.Stored {
       and games.all_changes(before.games, ((id, _), _, _) => before.may_change(tx, id))
     kept_by_operators = tx.keeps_rule("only a venue's operators can change it", by_operators)
     proved require kept_by_operators
+
+    by_creators = venues.all_changes(before.venues, (_, old_row, _) => {
+      old_row is not none or settings.Given<VenueCreators>.get().includes(tx.members, tx.user_id)
+    })
+
+    kept_by_creators = tx.keeps_rule("only a venue creator can create a venue", by_creators)
+    proved require kept_by_creators
 
     true_owners = venues.all_changes(before.venues, (id, _, row) => is_under(id, row))
       and presets.all_changes(before.presets, ((id, _), _, row) => is_under(id, row))
@@ -202,7 +211,7 @@ fn State.is_from_library(self, reader: Reader, before: SavedGame?, saved: SavedG
   open(@presets.get((reader.owner, saved.preset_id)), reader) == saved.game.latest
 }
 
-// Anyone may create a venue, and from then on only its operators may change it.
+// Once a venue exists, only its operators may change it.
 fn State.may_change(self, tx: Tx, venue_id: Str) -> Bool {
   @operators.has((venue_id, tx.user_id)) or not @venues.has(venue_id)
 }

@@ -4,6 +4,8 @@ import ./game { Action, Score, with_forged_score }
 import ./preset { Preset }
 import ./samples { hockey, soccer }
 
+with settings.Given = settings.give(VenueCreators.anyone)
+
 // Returns whether the rules let `user_id` make this edit to a State in which Ann runs a rink.
 fn is_allowed(user_id: Str, make_edit: fn(edit State)) -> Bool {
   var before = State {}
@@ -41,6 +43,14 @@ test "only a venue's operators can change it" {
   expect is_allowed(user, state => state.presets.put(("rink", "2"), preset)) == is_operator
   game = Private("rink", saved_game)
   expect is_allowed(user, state => state.games.put(("rink", "1"), game)) == is_operator
+}
+
+test "only a venue creator can create a venue" {
+  expect is_allowed("bo", state => state.venues.put("gym", venue_row("gym")))
+  with settings.Given = settings.give(VenueCreators.only(["cy@example.com"])) {
+    expect not is_allowed(each("ann", "bo", ""), state => state.venues.put("gym", venue_row("gym")))
+    expect is_allowed("ann", state => state.venues.put("rink", venue_row("rink")))
+  }
 }
 
 const noon = Moment.from_seconds(1_800_014_400)

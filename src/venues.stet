@@ -31,6 +31,7 @@ fn list(caller: SignedIn<Text>, request: Request, wanted: Wanted) -> Page<VenueV
 
 fn create(caller: SignedIn<Text>, request: Request, new: NewVenue) -> Response {
   database.write(request, caller, (state, tx) => {
+    access.check_venue_creator(tx)
     if state.venues.count_by(it => it.creator, tx.user_id) >= max_venues_per_creator {
       fail error.conflict(code: "too_many_venues")
     }

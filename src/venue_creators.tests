@@ -1,0 +1,68 @@
+import server/scenarios { Reply, TestClient, as_user, run_command, start }
+import ./samples { hockey, soccer }
+import ./scenes {
+  add_operator, add_preset, add_venue, mailed_code, open_rink, save_preset, sign_up, try_joining,
+  with_server,
+}
+
+with scenarios
+
+fn post_venue(operator: TestClient) -> Reply { operator.post("/venues", `{"name":"Rink"}`) }
+
+fn is_refused(reply: Reply) -> Bool {
+  reply.status() == 403 and reply.text_at("error") == "not_a_venue_creator"
+}
+
+test "only the listed accounts create venues, and anyone can be added to one" {
+  with_server(() => {
+    start(["VENUE_CREATORS=Ann@example.com, cy@example.com"])
+    (ann, bob) = (sign_up("ann"), sign_up("bob"))
+    venue = add_venue(ann)
+    expect is_refused(post_venue(bob)) and bob.get("/venues").int_at("items.size") == 0
+    cy = as_user("cy").with_login(try_joining("CY", mailed_code("/join-code", "cy")))
+    expect post_venue(cy).status() == 201
+
+    expect add_operator(ann, venue, "bob").status() == 201
+    expect save_preset(bob, venue, add_preset(bob, venue, hockey), soccer).status() == 200
+    expect is_refused(post_venue(bob))
+  })
+}
+
+test "an address has to match whole" {
+  with_server(() => {
+    start(["VENUE_CREATORS= joann@example.com ,ann@example.com.au"])
+    for name in ["ann", "jo.ann", "joann+x"] { expect is_refused(post_venue(sign_up(name))) }
+    expect post_venue(sign_up("joann")).status() == 201
+  })
+}
+
+test "someone who is left off the list keeps the venues that they have" {
+  with_server(() => {
+    rink = open_rink(hockey)
+    start(["VENUE_CREATORS=cy@example.com"])
+    expect is_refused(post_venue(rink.ann))
+    rink.save(soccer)
+    expect rink.press("begin-period").status() == 200
+  })
+}
+
+test "the service doesn't start unless the setting holds addresses and nothing else" {
+  with_server(() => {
+    scenarios.kill()
+    for bad in [
+      "",
+      " ",
+      ",",
+      "ann",
+      "ann@example.com,bob",
+      "ann@example.com,",
+      "ann@example.com cy@example.com",
+      "ann@example.com;cy@example.com",
+      "Ann <ann@example.com>",
+      "@example.com",
+    ] {
+      refusal = run_command("VENUE_CREATORS='{bad}'")
+      expect refusal.exit_code == 2 and refusal.stderr.contains("VENUE_CREATORS")
+    }
+  })
+}

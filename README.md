@@ -63,7 +63,7 @@ the board, the presets and the games.
 | `POST /games/:id/stop-clock`, `/start-clock`, `/call-off` | | |
 | `POST /games/:id/points` | `side` (`home` or `away`), `points` (1 if left out) | Adds to the score |
 | `PUT /games/:id/score` | `home`, `away` | Corrects the score. A level one resumes an overtime that sudden death ended early |
-| `GET`, `POST /displays` and `DELETE /displays/:id` | `name`, and `password` if the login is over ten minutes old | Replies with the display's `key`, just this once |
+| `GET`, `POST /displays` and `DELETE /displays/:id` | `name`, and `password` if the login is over ten minutes old | Replies with the display's `key`, just this once. `registered_by` and `registered_by_name` are the id and address of whoever registered it |
 | `GET`, `POST /operators` and `DELETE /operators/:id` | `name` | Shares the venue with someone who has joined |
 
 A list has `items`, and `next` if there may be more, which is passed back as `?from=`. An operator's
@@ -130,5 +130,6 @@ Where the proofs stop:
   or how many presets and games. What the time that a reply takes gives away isn't tested.
 
 Also only tested: joining, password reset, that a display's key changes nothing, who may make and
-revoke keys, that live events arrive, the limits, and that saves survive crashes, repeats and
-requests that arrive together. Mail is tested with a simulated relay, and not a real one.
+revoke keys, who is named as registering each, that live events arrive, the limits, and that saves
+survive crashes, repeats and requests that arrive together. Mail is tested with a simulated relay,
+and not a real one.

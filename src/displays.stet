@@ -4,7 +4,7 @@ import json { Json }
 import server/account
 import server/api_keys
 import server/http { Created, Reply, Request, Response, SignedIn }
-import server/members
+import server/members { Members }
 import server/verbs { Verbs }
 import ./access
 import ./name { Name }
@@ -16,14 +16,23 @@ pub fn add_routes(edit router: http.Router<Text>) {
   router.write("DELETE /venues/:venue/displays/:id", revoke)
 }
 
-data DisplayView { id: Text, name: Text, registered_by: Text?, last_seen_at: Moment? }
+data DisplayView {
+  id: Text,
+  name: Text,
+  registered_by: Text?,
+  registered_by_name: Text?,
+  last_seen_at: Moment?,
+}
+
 DisplayView is Json { writes_null = true }
 
-fn DisplayView.new(key: api_keys.Key) -> DisplayView {
+fn DisplayView.new(key: api_keys.Key, accounts: Members) -> DisplayView {
+  creator = key.creator.map(id => accounts.get(id) else panic("accounts are never removed"))
   DisplayView {
     id: key.id,
     name: key.label,
     registered_by: key.creator,
+    registered_by_name: creator?.name,
     last_seen_at: key.last_used_at,
   }
 }
@@ -32,8 +41,9 @@ fn DisplayView.new(key: api_keys.Key) -> DisplayView {
 data Displays is Json { items: List<DisplayView> }
 
 fn list(caller: SignedIn<Text>, venue: Str) -> Displays {
-  _ = access.viewer_for(database.state(), database.members(), caller, venue)
-  Displays { items: api_keys.list(database.members(), :team(venue)).map(key => DisplayView(key)) }
+  accounts = database.members()
+  _ = access.viewer_for(database.state(), accounts, caller, venue)
+  Displays { items: api_keys.list(accounts, :team(venue)).map(key => DisplayView(key, accounts)) }
 }
 
 // A key outlasts the session that makes it, so this needs the password unless the operator has just
@@ -54,7 +64,7 @@ fn register(caller: SignedIn<Text>, request: Request, venue: Str, new: NewDispla
     prefix: "display_",
     (state, tx, key) => {
       _ = access.writer_for(state, tx, venue)
-      Created(DisplayView(key)).respond()
+      Created(DisplayView(key, tx.members)).respond()
     },
   )
 }

@@ -1,6 +1,8 @@
 import server/scenarios { count_writes_containing, move_clock }
 import ./samples { hockey }
-import ./scenes { add_venue, as_display, open_rink, register_display, sign_up, with_server }
+import ./scenes {
+  add_operator, add_venue, as_display, open_rink, register_display, sign_up, with_server,
+}
 
 with scenarios
 
@@ -59,5 +61,23 @@ test "only the venue's operator can register a display, and an old session needs
     expect register_display(rink.ann, rink.venue).status() == 403
     body = `{"name":"North wall","password":"ann password"}`
     expect rink.ann.post("{rink.venue}/displays", body).status() == 201
+  })
+}
+
+test "a display names whoever registered it, even after they've left the venue" {
+  with_server(() => {
+    rink = open_rink(hockey)
+    bob = sign_up("bob")
+    bobs_id = add_operator(rink.ann, rink.venue, "bob").text_at("id")
+    registered = register_display(bob, rink.venue)
+    expect registered.text_at("registered_by_name") == "bob@example.com"
+    _ = rink.add_display()
+
+    expect rink.ann.delete("{rink.venue}/operators/{bobs_id}").status() == 204
+    expect as_display("bob", registered).get("/board").status() == 200
+    listed = rink.ann.get("{rink.venue}/displays")
+    expect listed.text_at("items.0.registered_by") == bobs_id
+    expect listed.text_at("items.0.registered_by_name") == "bob@example.com"
+    expect listed.text_at("items.1.registered_by_name") == "ann@example.com"
   })
 }

@@ -19,6 +19,13 @@ LARGEST = {
     "break_seconds": [DAY] * 99,
     "overtime": {"seconds": DAY, "break_seconds": DAY, "sudden_death": True},
 }
+CREATORS = [f"volunteer-{i}@example.com" for i in range(999)] + [EMAIL.upper()]
+ENV = {
+    **os.environ,
+    "SMTP": "log",
+    "MAIL_FROM": "club@example.com",
+    "VENUE_CREATORS": ", ".join(CREATORS),
+}
 codes = queue.Queue()
 
 
@@ -29,9 +36,8 @@ def collect_codes(log):
 
 
 def start():
-    env = {**os.environ, "SMTP": "log", "MAIL_FROM": "club@example.com"}
     server = subprocess.Popen(
-        [os.environ["PROGRAM"]], env=env, text=True, stdout=subprocess.PIPE, stderr=subprocess.PIPE
+        [os.environ["PROGRAM"]], env=ENV, text=True, stdout=subprocess.PIPE, stderr=subprocess.PIPE
     )
     assert server.stdout.readline(), server.stderr.read()
     threading.Thread(target=collect_codes, args=[server.stderr], daemon=True).start()
@@ -95,6 +101,12 @@ def play_games(token, venue, preset_id, count):
     return game
 
 
+# An empty list of creators doesn't open the service to anyone.
+refusal = subprocess.run(
+    [os.environ["PROGRAM"]], env={**ENV, "VENUE_CREATORS": ""}, capture_output=True, timeout=30
+)
+assert refusal.returncode == 2 and b"VENUE_CREATORS" in refusal.stderr, refusal
+
 server = start()
 try:
     ann = join_and_recover_password()
@@ -103,6 +115,13 @@ try:
     preset_id = fill(ann, f"{venue}/presets", LARGEST, 1_000)[0]["id"]
     game = play_games(ann, venue, preset_id, 10_000)
     call(ann, "POST", f"{game}/begin-period")
+
+    displays = call(ann, "GET", f"{venue}/displays")["items"]
+    assert [display["registered_by_name"] for display in displays] == [EMAIL] * 100
+
+    one_period = {**LARGEST, "periods": 1, "break_seconds": []}
+    refusal = call(ann, "PUT", f"{venue}/presets/{preset_id}", one_period, 409)
+    assert refusal["error"] == "cuts_game_short"
 
     # Every display hears of a mid-game edit, which waits for the break.
     streams = [send(key, "GET", "/board/events") for key in keys]

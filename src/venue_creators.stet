@@ -7,13 +7,14 @@ pub type VenueCreators = anyone | only(addresses: List<Text>)
 
 pub fn from_settings() -> VenueCreators {
   // `settings` would take an empty value for one that's unset, and so let anyone in.
-  listed = Env.get("VENUE_CREATORS") else return :anyone
-  addresses = listed.split(',').map(entry => Text(entry.trim()))
-  if not addresses.all(address => account.is_email(address)) {
-    fail settings.invalid("VENUE_CREATORS", "has to be email addresses, separated by commas")
-  }
+  if Env.get("VENUE_CREATORS") is none { return :anyone }
+  settings.parsed("VENUE_CREATORS", text => parse(text), "email addresses, separated by commas")
+    else fail settings.invalid("VENUE_CREATORS", "can't be empty")
+}
 
-  :only(addresses)
+fn parse(text: Str) -> VenueCreators? {
+  addresses = text.split(',').map(entry => Text(entry.trim()))
+  if addresses.all(address => account.is_email(address)) { :only(addresses) } else { none }
 }
 
 // `by_name` ignores case just as logging in does, and finds only an address that's been confirmed.

@@ -101,11 +101,12 @@ def play_games(token, venue, preset_id, count):
     return game
 
 
-# An empty list of creators doesn't open the service to anyone.
-refusal = subprocess.run(
-    [os.environ["PROGRAM"]], env={**ENV, "VENUE_CREATORS": ""}, capture_output=True, timeout=30
-)
-assert refusal.returncode == 2 and b"VENUE_CREATORS" in refusal.stderr, refusal
+# A list of creators that's empty, or isn't even text, stops it from starting.
+for bad in [b"", b"ann\xff@example.com"]:
+    refusal = subprocess.run(
+        [os.environ["PROGRAM"]], env={**ENV, "VENUE_CREATORS": bad}, capture_output=True, timeout=30
+    )
+    assert refusal.returncode == 2 and b"VENUE_CREATORS" in refusal.stderr, refusal
 
 server = start()
 try:

@@ -31,10 +31,10 @@
   first, the edit stays in the library and never reaches that game.
 - An edit before the game or during a break takes effect at once. If it leaves no more periods than
   have been played, regulation is over, and the game finishes unless it's level and has overtime.
-- An edit of the current game's preset needs confirming if it cuts the game short. That's judged from
-  when the game begins until it's over or its overtime has begun, against its newest rules, counting
-  an edit that's waiting. Whatever the score, an edit cuts it short if no regulation period would be
-  left to begin, and either one was before, or the edit removes the overtime.
+- An edit of the current game's preset needs confirming if it cuts the game short. That's judged
+  from when the game begins until it's over or its overtime has begun, against its newest rules,
+  counting an edit that's waiting. Whatever the score, an edit cuts it short if no regulation period
+  would be left to begin, and either one was before, or the edit removes the overtime.
 - Of two edits to a preset, the later replaces the earlier. Deleting a preset doesn't affect a game.
 - Points can be added during a break, for a score on the horn. Once the game has finished only a
   correction is accepted, and one that leaves regulation level gives the game its overtime.

@@ -18,9 +18,9 @@ changes. An edit that's saved during a period takes effect at the next break.
 | `DATA` | The folder for its data (`data`) |
 | `VENUE_CREATORS` | The email addresses that may create venues, separated by commas, in any case. If it's unset, anyone may |
 
-**If strangers can reach your service, set `VENUE_CREATORS`.** Anyone can join, and whoever can create
-a venue can fill the server, or leave the venue on someone else's list. The setting doesn't remove
-venues that already exist, so set it from the start.
+**If strangers can reach your service, set `VENUE_CREATORS`.** Anyone can join, and whoever can
+create a venue can fill the server, or leave the venue on someone else's list. The setting doesn't
+remove venues that already exist, so set it from the start.
 
 Replace each word in capitals with the value from an earlier reply. CODE is in the mail.
 
@@ -89,16 +89,18 @@ Proved of how a game is played and shown, for every preset, game and time:
   back. A period ends when its time runs out, and sooner only by sudden death or being called off.
 - An edit that's saved during a period doesn't change its clock, its rules or when it ends, and is
   shown as pending. One that's saved after the game is over doesn't change the game.
-- A game refuses an edit just if it would cut the game short and isn't confirmed. No unconfirmed edit
-  makes a game finish, either at once or when the period runs out. It's only tested that the
-  confirmation is the one in the request, and that a refused edit stays out of the library.
+- A game refuses an edit just if it would cut the game short and isn't confirmed. No unconfirmed
+  edit makes a game finish, either at once or, if the score stands, when the period runs out. It's
+  only tested that the confirmation is the one in the request, and that a refused edit stays out of
+  the library.
 - Regulation has as many periods as the preset says. Overtime follows if the preset has one and the
   score is level, and never otherwise. A game that's waiting for a period can always begin it.
 - Points go to the side that scored, a correction sets the score, and no other action or edit moves
   it. A sudden-death overtime ends at the first score with that side ahead, and is never in play
   while a side is ahead.
-- If that score ended it early, a correction to a level score resumes it, and nothing else does. It's
-  then stopped, with the version that it began with and exactly the time that it had left.
+- If a score ended sudden death early, a correction to a level score resumes it, and nothing else
+  does. It's then stopped, with the version that it began with and exactly the time that it had
+  left.
 - The score, status and period that are sent are the game's own. A break counts down in real time
   from the length that the preset gives it, and rests at zero.
 
@@ -109,7 +111,8 @@ Proved of what every route saves, including any that's added later, and checked 
   A game's rules come from nowhere else.
 - A game that has finished or been called off keeps its rules. Calling it off during a period leaves
   it with that period's, even if an edit was waiting.
-- No change leaves a sudden-death overtime drawn with time unplayed, or resumes one that ran out.
+- No change turns a sudden-death overtime into a draw with time unplayed, or resumes one that ran
+  out.
 - A game isn't replaced or deleted until it's over, and only the current one can be changed.
 - Each change to the current game raises the revision that its displays wait on.
 - Only a venue's operators can change it, its presets or its games.

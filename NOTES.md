@@ -6,15 +6,20 @@
 2. However much time has passed, the clock shows between zero and the period's length.
 3. Overtime starts only when the preset allows it and regulation has ended level.
 4. A sudden-death overtime ends at the first score, and is never in play while a side is ahead.
-   Only a correction to a level score resumes it, with exactly the time that it had left.
+   A correction to a level score resumes it, with exactly the time that it had left. Its clock can
+   be set only while the score is level.
 5. A display's key reads only its own venue's presets and games, and changes nothing.
 6. Only a venue's operators can change its presets and games.
 7. Only someone who can read my mail can reset my password, and each code works once.
-8. A running clock keeps real time, and a stopped one stands still.
+8. A running clock keeps real time, and a stopped one stands still. A period's clock jumps only when
+   an operator sets it, to exactly that value, and every jump is in the game's list, which is never
+   rewritten.
 9. Points go to the side that scored them, and only a correction otherwise changes the score.
 10. A game that has finished or been called off keeps the rules that it ended with.
 11. An edit never cuts a game short unless the operator has confirmed it.
 12. Where `VENUE_CREATORS` is set, only those accounts can create a venue.
+13. A period that's corrected or reopened keeps the version that it began with, and its clock stays
+    between zero and its length.
 
 ## Other rules
 - Presets belong to a venue, and its operators share them. They all have the same rights.
@@ -25,8 +30,8 @@
   then leaves the score level: the rules that it finished with say what overtime it has.
 - A display gets an edit that can't take effect yet at once, as `pending_preset`, beside the preset
   that the period is played by.
-- A period ends by itself when its time runs out. The next begins only when an operator says so,
-  however much of the break is left.
+- A period ends by itself when its time runs out, or at once if its clock is set to its end. The
+  next begins only when an operator says so, however much of the break is left.
 - A stopped clock is still within its period, so an edit goes on waiting. If the game is called off
   first, the edit stays in the library and never reaches that game.
 - An edit before the game or during a break takes effect at once. If it leaves no more periods than
@@ -37,11 +42,21 @@
   would be left to begin, and either one was before, or the edit removes the overtime.
 - Of two edits to a preset, the later replaces the earlier. Deleting a preset doesn't affect a game.
 - Points can be added during a break, for a score on the horn. Once the game has finished only a
-  correction is accepted, and one that leaves regulation level gives the game its overtime.
+  correction of the score or the clock is accepted. A score that leaves regulation level gives the
+  game its overtime.
 - If sudden death ended an overtime before its time ran out, a correction to any level score resumes
   it, however much later. It's `stopped`, with the version that it began with. An edit that was
   pending before the score is pending again, and one saved while it was finished never reaches it.
-  An overtime that ran out stays finished, and a game that's called off or replaced isn't resumed.
+  No score correction reopens an overtime that ran out or was set to its end, and a game that's
+  called off or replaced isn't resumed.
+- When a period is given time back, an edit that had reached the game since it began is pending. One
+  saved while the game was finished never reaches it. When the period ends again, its break starts
+  afresh, and what follows is decided afresh.
+- Setting the clock of a period in progress is listed even if the value is the same. Setting an
+  ended period to its end isn't listed, wakes no display, and is accepted even if the list is full.
+- Setting the clock of a game that was called off before its first period gets `not_started`. If it
+  was called off before clocks could be set, it gets `game_over`, since that data doesn't say when.
+- A game's clock corrections last until it's deleted, even once it's replaced.
 - A game has to be finished or called off before it's replaced or deleted. Once replaced, it can't
   be changed.
 - A game's clock follows the machine's time, even if that's changed. README.md states that limit.
@@ -62,4 +77,4 @@
 - A name has up to 100 characters. A preset has up to 100 periods, and a period or a break lasts up
   to a day. A side has up to 1,000,000 points.
 - An operator can create 100 venues. A venue can have 1,000 operators, 100 displays, 1,000 presets
-  and 10,000 games. Past those, a request gets 409.
+  and 10,000 games, and a game 1,000 clock corrections. Past those, a request gets 409.

@@ -12,6 +12,9 @@ pub data Score { home: Points = 0, away: Points = 0 }
 
 pub data Ended { period: Period, at: Moment }
 
+// What a period's clock showed, and what an operator set it to.
+pub data ClockJump { stage: Stage, from: Duration, to: Duration }
+
 pub type Phase =
   | not_started
   | playing(Period)  // whether its clock is running or stopped
@@ -34,6 +37,8 @@ pub type Refusal =
   | game_over
   | score_too_high
   | cuts_game_short
+  | wrong_period
+  | clock_out_of_range
 
 // A stored game doesn't notice that its period has run out, so look at it through `at`.
 pub type Game {
@@ -128,6 +133,16 @@ pub fn Game.next_period(self) -> Period? {
   }
 
   Period { stage, version: @latest }
+}
+
+// The period that began last, whether it's in progress or has ended. A game that's called off
+// doesn't keep it.
+pub fn Game.last_period(self) -> Period? {
+  match @phase {
+    :playing(period) => period
+    :on_break(last) | :finished(last) => last.period
+    :not_started | :called_off => none
+  }
 }
 
 // How much of the break is left, or none outside one. It rests at zero until the next period
@@ -400,7 +415,7 @@ pub fn Game.after(self, action: Action, now: Moment) -> Game {
     period.is_sudden_death() and result.score.home != result.score.away
   }
 
-  // Nothing restarts an overtime that ran out.
+  // No action restarts an overtime that ran out.
   claim if succeeds and before.phase is :finished(last) and last.period.stage is :overtime {
     result.phase == before.phase or last.period.elapsed(last.at) < last.period.length()
   }
@@ -447,6 +462,30 @@ pub proof fn disallowed_score_costs_nothing(
 
 spec fn Game.tried(self, action: Action, now: Moment) -> Game? {
   @after(action, now) catch _ { return none }
+}
+
+// The game once an operator has set the clock of the period that began last, and the jump that this
+// made. Returns none if that period has ended and is only set to its end, which changes nothing.
+pub fn Game.with_clock(self, stage: Stage, clock: Duration, now: Moment) -> (Game, ClockJump)? {
+  require clock >= 0s
+
+  game = @at(now)
+  if game.phase is :not_started { fail Refusal.not_started }
+  period = game.last_period() else fail Refusal.game_over
+  if period.is_sudden_death() and game.score.home != game.score.away { fail Refusal.game_over }
+  if period.stage != stage { fail Refusal.wrong_period }
+  if clock > period.length() { fail Refusal.clock_out_of_range }
+
+  jump = ClockJump { stage, from: period.clock(now), to: clock }
+  is_in_progress = game.phase is :playing(_)
+  set = period.set_to(clock, now)
+  if set.played < set.length() {
+    phase = Phase.playing(if is_in_progress { set } else { set.stopped(now) })
+    return (Game { ..game, phase }, jump)
+  }
+
+  if not is_in_progress { return none }
+  (decide(Ended { period: set.stopped(now), at: now }, game.latest, game.score), jump)
 }
 
 // An edit that's waiting for the break isn't in force yet.

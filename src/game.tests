@@ -13,6 +13,10 @@ fn Play.save(edit self, preset: Preset, may_cut_short: Bool = false) {
     @game.with_version(Version { number: @game.latest.number + 1, preset }, @now, may_cut_short)
 }
 
+fn Play.set_clock(edit self, stage: Stage, clock: Duration) {
+  if @game.with_clock(stage, clock, @now) is some((game, _)) { @game = game }
+}
+
 fn Play.wait(edit self, time: Duration) { @now += time }
 
 fn Play.phase(self) -> Phase { @game.at(@now).phase }
@@ -202,5 +206,55 @@ test "a draw isn't restarted by an edit that adds overtime, even once its score 
   play.play_periods(2)
   play.save(Preset { ..soccer, overtime: hockey.overtime })
   play.act(:correct(Score { home: 1, away: 1 }))
+  expect play.phase() is :finished(_)
+}
+
+test "a running clock runs on from where it's set, even if the machine's time has gone back" {
+  var play = Play(hockey)
+  play.act(:begin_period)
+  play.wait(each(1m, -1h))
+  play.set_clock(:regulation(1), 5s)
+  play.wait(5s - 1ms)
+  expect play.phase() is :playing(period) and period.clock(play.now) == 1ms
+  play.wait(1ms)
+  expect play.phase() is :on_break(_)
+}
+
+test "a period can be given back anything from a millisecond to all of its time, however late" {
+  var play = Play(soccer)
+  play.play_periods(2)
+  play.wait(each(0s, 24h * 365))
+  expect play.set_clock(:regulation(2), 25m + 1ms) fails Refusal.clock_out_of_range
+  clock = each(0s, 25m - 1ms)
+  play.set_clock(:regulation(2), clock)
+  play.wait(1h)
+  expect play.phase() is :playing(period) and period.clock(play.now) == clock
+}
+
+test "a side that's ahead after overtime stops its clock being set only in sudden death" {
+  sudden_death = each(true, false)
+  var play =
+    Play(Preset { ..hockey, overtime: Overtime { seconds: 300, break_seconds: 0, sudden_death } })
+  play.play_periods(4)
+  play.act(:correct(Score { away: 1 }))
+  if sudden_death {
+    expect play.set_clock(
+      each(Stage.overtime, :regulation(3)),
+      each(0s, 1s, 1h),
+    ) fails Refusal.game_over
+  } else {
+    play.set_clock(:overtime, 1s)
+    expect play.phase() is :playing(_)
+  }
+}
+
+test "an edit that ended the game in a break waits again if the period is reopened" {
+  var play = Play(hockey)
+  play.play_periods(2)
+  play.save(soccer, may_cut_short: true)
+  expect play.phase() is :finished(_)
+  play.set_clock(:regulation(2), 20m)
+  expect play.phase() is :playing(period) and period.version.preset == hockey
+  play.set_clock(:regulation(2), 0s)
   expect play.phase() is :finished(_)
 }

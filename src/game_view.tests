@@ -1,9 +1,11 @@
 // Compares the scoreboard with a plain one that ticks once a second, as a clock on the wall would.
 import ./game { Action, Score, Side }
+import ./period { Stage }
 import ./preset { Direction, Overtime, Preset }
 
 // Everything is tiny, so that a few steps get through a whole game.
 type Few = Int where 1 <= it <= 3
+type Reading = Int where 0 <= it <= 4  // on the clock, in seconds
 type Extra = no_overtime | timed | sudden_death
 data Rules { periods: Few, seconds: Few, direction: Direction, extra: Extra }
 
@@ -33,7 +35,8 @@ type Step =
   | stop
   | start
   | goal(Side)
-  | correct(leader: Side?)  // to 1-0, 0-1 or 0-0
+  | correct(leader: Side?)                     // to 1-0, 0-1 or 0-0
+  | set_clock(period: Few?, seconds: Reading)  // none is overtime
   | wait(Few)
   | save(Rules, may_cut_short: Bool)
 
@@ -45,13 +48,20 @@ data Model {
   is_overtime: Bool = false,
   seconds: Int = 0,  // into the period or the break
   lead: Int = 0,
-  has_run_out: Bool = false,  // the period that began last
+  has_run_out: Bool = false,     // the period that began last
+  jumps: List<(Int, Int)> = [],  // from and to
 }
 
 fn Model.is_in_period(self) -> Bool { @status is :running | :stopped }
 
 fn Model.length(self) -> Int {
   @in_play.seconds + if @is_overtime { 1 } else { 0 }
+}
+
+// What the clock of the period that began last shows.
+fn Model.clock(self) -> Int {
+  played = if @has_run_out { @length() } else { @seconds }
+  if @in_play.direction is :up { played } else { @length() - played }
 }
 
 fn Model.finish_if_nothing_follows(edit self) {
@@ -73,12 +83,33 @@ fn Model.begin(edit self) {
 
 fn Model.tick(edit self) {
   if @status is :running or (@status is :on_break | :finished and @has_run_out) { @seconds += 1 }
-  if @status is :running and @seconds == @length() {
-    @status = :on_break
-    @seconds = 0
-    @has_run_out = true
-    @finish_if_nothing_follows()
+  if @status is :running and @seconds == @length() { @run_out() }
+}
+
+fn Model.run_out(edit self) {
+  @status = :on_break
+  @seconds = 0
+  @has_run_out = true
+  @finish_if_nothing_follows()
+}
+
+fn Model.set_clock(edit self, period: Few?, clock: Int) {
+  is_won = @is_overtime and @in_play.extra is :sudden_death and @lead != 0
+  is_last = if period is some(number) {
+    not @is_overtime and number == @period
+  } else {
+    @is_overtime
   }
+
+  if @status is :not_started or is_won or not is_last or clock > @length() { return }
+
+  is_its_end = clock == if @in_play.direction is :up { @length() } else { 0 }
+  if is_its_end and not @is_in_period() { return }
+  @jumps.push((@clock(), clock))
+  if is_its_end { return @run_out() }
+  if not @is_in_period() { @status = :stopped }
+  @has_run_out = false
+  @seconds = if @in_play.direction is :up { clock } else { @length() - clock }
 }
 
 fn Model.correct(edit self, lead: Int) {
@@ -108,6 +139,7 @@ fn Model.apply(edit self, step: Step) {
       if @is_overtime and @in_play.extra is :sudden_death { @status = :finished }
     }
     :correct(leader) => @correct(if leader is none { 0 } else if leader == :home { 1 } else { -1 })
+    :set_clock(period, seconds) => @set_clock(period, seconds)
     :wait(_) => {}
     :save(rules, may_cut_short) => {
       if @status is not :finished and (may_cut_short or not @is_cut_short_by(rules)) {
@@ -123,9 +155,8 @@ fn Model.check(self, shown: GameView) {
   expect shown.status == @status and shown.score.home - shown.score.away == @lead
   is_waiting = @status is :not_started | :on_break
   expect shown.preset.rules == if is_waiting { @saved.preset() } else { @in_play.preset() }
+  if not is_waiting { expect shown.period?.clock_ms == @clock() * 1000 }
   if @is_in_period() {
-    clock = if @in_play.direction is :up { @seconds } else { @length() - @seconds }
-    expect shown.period?.clock_ms == clock * 1000
     expect shown.period?.number == if @is_overtime { none } else { some(@period) }
     expect (shown.pending_preset else shown.preset).rules == @saved.preset()
   }
@@ -135,7 +166,7 @@ fn Model.check(self, shown: GameView) {
   expect shown.break_left_ms == if @status is :on_break { some(break_left) } else { none }
 }
 
-fn game_after(game: Game, step: Step, now: Moment) -> Game {
+fn game_after(game: Game, step: Step, now: Moment, edit jumps: List<(Int, Int)>) -> Game {
   action: Action = match step {
     :begin | :begin_and_wait(_) => :begin_period
     :stop => :stop_clock
@@ -144,6 +175,13 @@ fn game_after(game: Game, step: Step, now: Moment) -> Game {
     :correct(none) => :correct(Score {})
     :correct(some(:home)) => :correct(Score { home: 1 })
     :correct(some(:away)) => :correct(Score { away: 1 })
+    :set_clock(period, seconds) => {
+      stage: Stage = if period is some(number) { :regulation(number) } else { :overtime }
+      outcome = game.with_clock(stage, seconds * 1s, now) catch _ { none }
+      (set, jump) = outcome else return game
+      jumps.push((jump.from.seconds(), jump.to.seconds()))
+      return set
+    }
     :wait(_) => return game
     :save(rules, may_cut_short) => {
       version = Version { number: game.latest.number + 1, preset: rules.preset() }
@@ -157,10 +195,11 @@ fn game_after(game: Game, step: Step, now: Moment) -> Game {
 
 test "the scoreboard agrees with one that ticks" (first: Rules, steps: List<Step>) {
   var model = Model { saved: first, in_play: first }, now = Moment.epoch()
-  var played = Game(Version { number: 1, preset: first.preset() })
+  var played = Game(Version { number: 1, preset: first.preset() }), jumps = List<(Int, Int)>()
   for step in steps {
     model.apply(step)
-    played = game_after(played, step, now)
+    played = game_after(played, step, now, edit jumps)
+    expect jumps == model.jumps
     model.check(GameView("game", "preset", played, now))
 
     :wait(seconds) | :begin_and_wait(seconds) = step else continue

@@ -198,5 +198,7 @@ fn conflict_for(refusal: Refusal) -> error.Error {
     :game_over => error.conflict(code: "game_over")
     :score_too_high => error.conflict(code: "score_too_high")
     :cuts_game_short => error.conflict(code: "cuts_game_short")
+    :wrong_period => error.conflict(code: "wrong_period")
+    :clock_out_of_range => error.conflict(code: "clock_out_of_range")
   }
 }

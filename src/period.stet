@@ -77,3 +77,16 @@ pub fn Period.stopped(self, now: Moment) -> Period {
 
   Period { ..self, played: @elapsed(now), running_since: none }
 }
+
+// The period with its clock showing `clock`. One that's running runs on from there.
+pub fn Period.set_to(self, clock: Duration, now: Moment) -> Period {
+  require 0s <= clock <= @length()
+  claim result.clock(now) == clock
+
+  played = match @version.preset.direction {
+    :up => clock
+    :down => @length() - clock
+  }
+
+  Period { ..self, played, running_since: if @running_since is none { none } else { now } }
+}

@@ -45,6 +45,7 @@ pub type Game {
   pub readonly latest: Version,  // what the next period will be played by, until the game is over
   pub readonly phase: Phase = :not_started,
   pub readonly score: Score = Score {},
+  is_called_off_unplayed: Bool = false,  // before its first period. Older data doesn't say.
 }
   // A sudden-death overtime never goes on once a side is ahead.
   claim if @phase is :playing(period) and period.is_sudden_death() { @score.home == @score.away }
@@ -440,7 +441,12 @@ pub fn Game.after(self, action: Action, now: Moment) -> Game {
     :start_clock => Game { ..game, phase: :playing(game.period_in_progress().started(now)) }
     :score(side, points) => game.with_score(game.score.plus(side, points), now)
     :correct(score) => game.with_score(score, now)
-    :call_off => Game { ..game, latest: game.version_in_force(), phase: :called_off }
+    :call_off => Game {
+      ..game,
+      latest: game.version_in_force(),
+      phase: :called_off,
+      is_called_off_unplayed: game.phase is :not_started,
+    }
   }
 }
 
@@ -470,7 +476,7 @@ pub fn Game.with_clock(self, stage: Stage, clock: Duration, now: Moment) -> (Gam
   require clock >= 0s
 
   game = @at(now)
-  if game.phase is :not_started { fail Refusal.not_started }
+  if game.phase is :not_started or game.is_called_off_unplayed { fail Refusal.not_started }
   period = game.last_period() else fail Refusal.game_over
   if period.is_sudden_death() and game.score.home != game.score.away { fail Refusal.game_over }
   if period.stage != stage { fail Refusal.wrong_period }

@@ -258,3 +258,16 @@ test "an edit that ended the game in a break waits again if the period is reopen
   play.set_clock(:regulation(2), 0s)
   expect play.phase() is :finished(_)
 }
+
+test "a game that's called off before its first period has still not started" {
+  var play = Play(hockey)
+  periods = each(0, 1)
+  play.play_periods(periods)
+  play.act(:call_off)
+  play.save(soccer)
+  if periods == 0 {
+    expect play.set_clock(:regulation(1), 1s) fails Refusal.not_started
+  } else {
+    expect play.set_clock(:regulation(1), 1s) fails Refusal.game_over
+  }
+}

@@ -1,6 +1,7 @@
 // How one saved change may alter a game. `State.rules` holds every route to these, whether or not
-// it goes through `Game.after`.
-import ./game { Game }
+// it goes through `Game.after`. One that lists a clock correction is held to `makes_jump` in place
+// of `keeps_its_period` and `moves_on_in_order`.
+import ./game { ClockJump, Game }
 import ./period { Period }
 
 // A period in progress keeps its version and its clock. It's cut short only by sudden death, or by
@@ -40,6 +41,20 @@ pub fn moves_on_in_order(before: Game, after: Game, now: Moment) -> Bool {
 
 fn begins_next(game: Game, begun: Period, now: Moment) -> Bool {
   game.next_period() is some(next) and is_same(next, begun, now)
+}
+
+// Setting the clock moves that of the period that began last, just as `jump` says. The period keeps
+// its version, and is then in progress, unless this brought it to its end.
+pub fn makes_jump(before: Game, after: Game, jump: ClockJump, now: Moment) -> Bool {
+  (was, is_now) = (before.at(now), after.at(now))
+  period = was.last_period() else return false
+  set = is_now.last_period() else return false
+  is_ended_by_it = was.phase is :playing(_) and set.elapsed(now) == set.length()
+  jump == ClockJump { stage: period.stage, from: period.clock(now), to: set.clock(now) }
+    and set.stage == period.stage
+    and set.version == period.version
+    and after.score == before.score
+    and (is_now.phase is :playing(_) or is_ended_by_it)
 }
 
 // No change leaves a game drawn with sudden-death time unplayed. Older data has such draws, and

@@ -85,6 +85,7 @@ fn delete(caller: SignedIn<Text>, request: Request, venue: Str, id: Str) -> Resp
     }
 
     state.games.remove((venue, id))
+    _ = state.corrections.remove_range(:under((venue, id)))
     if viewer.venue(state).current_game == id { set_current(edit state, viewer, none) }
     http.empty(204)
   })

@@ -3,7 +3,7 @@ import settings
 import server/private_rows { Private, Reader }
 import server/saved_state { Tx }
 import server/store
-import ./game { Game }
+import ./game { ClockJump, Game }
 import ./game_rules
 import ./name { Name }
 import ./preset { Version }
@@ -21,6 +21,9 @@ pub VenueIndexes is store.Indexes<Text, Private<Venue>> {
 }
 
 pub data SavedGame { preset_id: Text, game: Game }
+
+// `by` is the operator's id.
+pub data ClockCorrection { jump: ClockJump, at: Moment, by: Text }
 
 pub data Operator { added_at: Moment }
 
@@ -40,6 +43,8 @@ pub type State {
   pub presets: store.Table<(Text, Text), Private<Version>> = store.Table(),
   // By venue and id.
   pub games: store.Table<(Text, Text), Private<SavedGame>> = store.Table(),
+  // By venue, game and place in that game's list, counting from 0.
+  pub corrections: store.Table<(Text, Text, Int), Private<ClockCorrection>> = store.Table(),
 }
 
 pub State is store.Tables
@@ -52,12 +57,16 @@ pub State is saved_state.Stored {
 
   fn rules(before: State, after: State, edit tx: Tx) {
     // A new table won't compile until it's listed here.
-    State { venues, operators, presets, games } = after
+    State { venues, operators, presets, games, corrections } = after
 
     by_operators = venues.all_changes(before.venues, (id, _, _) => before.may_change(tx, id))
       and operators.all_changes(before.operators, ((id, _), _, _) => before.may_change(tx, id))
       and presets.all_changes(before.presets, ((id, _), _, _) => before.may_change(tx, id))
       and games.all_changes(before.games, ((id, _), _, _) => before.may_change(tx, id))
+      and corrections.all_changes(
+        before.corrections,
+        ((id, _, _), _, _) => before.may_change(tx, id),
+      )
     kept_by_operators = tx.keeps_rule("only a venue's operators can change it", by_operators)
     proved require kept_by_operators
 
@@ -71,18 +80,42 @@ pub State is saved_state.Stored {
     true_owners = venues.all_changes(before.venues, (id, _, row) => is_under(id, row))
       and presets.all_changes(before.presets, ((id, _), _, row) => is_under(id, row))
       and games.all_changes(before.games, ((id, _), _, row) => is_under(id, row))
+      and corrections.all_changes(before.corrections, ((id, _, _), _, row) => is_under(id, row))
     kept_true_owners =
       tx.keeps_rule("a row belongs to the venue that it's filed under", true_owners)
     proved require kept_true_owners
 
-    whole_periods = games.all_changes(before.games, ((id, _), old_row, new_row) => {
+    whole_periods = games.all_changes(before.games, ((id, game_id), old_row, new_row) => {
       reader = private_rows.read_as(id)
       keeps_periods_whole(open(old_row, reader), open(new_row, reader), tx.now)
+        or after.lists_jump(before, reader, game_id, tx.now)
     })
 
     kept_whole_periods =
       tx.keeps_rule("periods are played in order, each by one version", whole_periods)
     proved require kept_whole_periods
+
+    true_record = corrections.all_changes(
+      before.corrections,
+      ((id, game_id, place), old_row, new_row) => {
+        if new_row is none { return not games.has((id, game_id)) }
+        reader = private_rows.read_as(id)
+        old_row is none
+          and place == before.corrections.count_under((id, game_id))
+          and after.lists_jump(before, reader, game_id, tx.now)
+          and open(new_row, reader)?.by == tx.user_id
+      },
+    )
+
+    kept_true_record = tx.keeps_rule("clock corrections are true, and never rewritten", true_record)
+    proved require kept_true_record
+
+    none_left = games.all_changes(before.games, ((id, game_id), _, new_row) => {
+      new_row is not none or corrections.count_under((id, game_id)) == 0
+    })
+
+    kept_none_left = tx.keeps_rule("clock corrections are deleted with their game", none_left)
+    proved require kept_none_left
 
     edits_arrive = presets.all_changes(before.presets, ((id, preset_id), old_row, new_row) => {
       reader = private_rows.read_as(id)
@@ -178,6 +211,17 @@ fn keeps_periods_whole(before: SavedGame?, after: SavedGame?, now: Moment) -> Bo
   kept = after else return was.game.at(now).is_over()
   game_rules.keeps_its_period(was.game, kept.game, now)
     and game_rules.moves_on_in_order(was.game, kept.game, now)
+}
+
+// Whether this change adds a correction to the end of a game's list, and moves its clock as that
+// says.
+fn State.lists_jump(self, before: State, reader: Reader, game_id: Str, now: Moment) -> Bool {
+  key = (reader.owner, game_id, before.corrections.count_under((reader.owner, game_id)))
+  if before.corrections.has(key) { return false }
+  listed = open(@corrections.get(key), reader) else return false
+  was = open(before.games.get((reader.owner, game_id)), reader) else return false
+  saved = open(@games.get((reader.owner, game_id)), reader) else return false
+  listed.at == now and game_rules.makes_jump(was.game, saved.game, listed.jump, now)
 }
 
 fn State.current_game_id(self, reader: Reader) -> Text? {

@@ -167,6 +167,95 @@ test "between periods, only the next one can begin" {
   expect broken_by(called_off, state => state.put_game("2", begun(1, 0s))) == in_order
 }
 
+fn State.put_correction(edit self, place: Int, correction: ClockCorrection) {
+  @corrections.put(("rink", "1", place), Private("rink", correction))
+}
+
+// The game once Ann has set the clock of its third period at noon, and the record of that.
+fn set_to(game: Game, clock: Duration) -> (Game, ClockCorrection) {
+  (set, jump) = game.with_clock(:regulation(3), clock, noon) else panic("that changes nothing")
+  (set, ClockCorrection { jump, at: noon, by: "ann" })
+}
+
+fn broken_by_listing(before: Game, after: Game, correction: ClockCorrection) -> Text {
+  broken_by(before, state => {
+    state.put_game("1", after)
+    state.put_correction(0, correction)
+    state.put_board("1")
+  })
+}
+
+test "a clock jumps only as a new correction says" {
+  (game, clock) = each((begun(3, 5m), 1m), (begun(3, 5m), 0s), (begun(3, 25m), 1m))
+  (set, listed) = set_to(game, clock)
+  expect broken_by_listing(game, set, listed) == ""
+  expect broken_by_storing(game, set) == in_order
+
+  jump = listed.jump
+  for bad in [
+    ClockCorrection { ..listed, jump: ClockJump { ..jump, stage: :regulation(2) } },
+    ClockCorrection { ..listed, jump: ClockJump { ..jump, from: jump.from + 1ms } },
+    ClockCorrection { ..listed, jump: ClockJump { ..jump, to: jump.to + 1ms } },
+    ClockCorrection { ..listed, at: noon - 1ms },
+  ] {
+    expect broken_by_listing(game, set, bad) == in_order
+  }
+
+  // One that's listed already can't be used again.
+  var before = rink_with(game)
+  before.put_correction(each(0, 1), listed)
+  expect broken_in(before, state => state.put_game("1", set)) == in_order
+}
+
+test "a correction can't change a period's version, its number or the score, or restart a break" {
+  game = begun(3, 5m)
+  (set, listed) = set_to(game, 1m)
+  renamed = Version { ..first_version, preset: Preset { ..hockey, name: "Ice hockey" } }
+  for bad in [begun(3, 19m, renamed), begun(2, 19m), set.after(:score(:home, 1), noon)] {
+    expect broken_by_listing(game, bad, listed) == in_order
+  }
+
+  at_its_end = ClockCorrection { ..listed, jump: ClockJump { ..listed.jump, from: 0s, to: 0s } }
+  expect broken_by_listing(begun(3, 25m), begun(3, 20m), at_its_end) == in_order
+}
+
+const true_record = "clock corrections are true, and never rewritten"
+
+test "a correction is listed last, under its operator, and only if the clock was set" {
+  game = begun(3, 5m)
+  (set, listed) = set_to(game, 1m)
+  expect broken_by_listing(game, game, listed) == true_record
+  expect broken_by_listing(game, set, ClockCorrection { ..listed, by: "bo" }) == true_record
+  expect broken_by(game, state => {
+    state.put_game("1", set)
+    for place in [0, 1] { state.put_correction(place, listed) }
+  }) == true_record
+
+  expect broken_by(game, state => state.corrections.put(("rink", "1", 0), Private("gym", listed)))
+    == "a row belongs to the venue that it's filed under"
+}
+
+test "a correction stays as it is until its game is deleted, and no longer" {
+  (_, listed) = set_to(begun(3, 5m), 1m)
+  var before = rink_with(Game(first_version))
+  before.put_game("1", begun(4, 1h))
+  before.put_board(none)
+  before.put_correction(0, listed)
+  rewritten = ClockCorrection { ..listed, at: noon - 1s }
+  expect broken_in(before, state => state.put_correction(0, rewritten)) == true_record
+  expect broken_in(before, state => state.corrections.remove(("rink", "1", 0))) == true_record
+  expect broken_in(before, state => state.games.remove(("rink", "1")))
+    == "clock corrections are deleted with their game"
+  expect broken_in(before, state => {
+    state.games.remove(("rink", "1"))
+    state.corrections.remove(("rink", "1", 0))
+  }) == ""
+
+  before.operators.remove(("rink", "ann"))
+  expect broken_in(before, state => state.corrections.remove(("rink", "1", 0)))
+    == "only a venue's operators can change it"
+}
+
 const second_version = Version { number: 2, preset: soccer }
 
 fn broken_by_edit(game: Game, in_library: Version, in_game: Version) -> Text {

@@ -23,6 +23,7 @@ test "no outsider can tell what has happened at a venue, even from a refusal or 
     added = worlds.secretly(owner: rink.ann, outsiders: outsiders, () => {
       _ = rink.press("begin-period")
       _ = rink.score("home")
+      _ = rink.ann.put("{rink.game}/clock", `{"period":1,"clock_ms":60000}`)
       rink.save(soccer)
       _ = rink.press("call-off")
       _ = add_game(rink.ann, rink.venue, rink.preset_id)
@@ -33,6 +34,8 @@ test "no outsider can tell what has happened at a venue, even from a refusal or 
     // two_worlds doesn't find these requests by itself.
     for outsider in outsiders {
       _ = outsider.put("{rink.game}/score", `{"home":1,"away":1}`)
+      _ = outsider.put("{rink.game}/clock", `{"period":1,"clock_ms":1000}`)
+      _ = outsider.get("{rink.game}/clock-corrections")
       _ = outsider.delete(rink.game)
       for button in ["stop-clock", "start-clock"] { _ = outsider.post("{rink.game}/{button}", "") }
       _ = outsider.post("{gym}/games", json.object().put("preset_id", added.text_at("id")).finish())

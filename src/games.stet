@@ -152,12 +152,17 @@ pub fn pass_on_edit(
 fn act(caller: SignedIn<Text>, request: Request, venue: Str, id: Str, action: Action) -> Response {
   database.write(request, caller, (state, tx) => {
     viewer = access.writer_for(state, tx, venue)
-    before = viewer.game(state, id)
-    if viewer.venue(state).current_game != id { fail error.conflict(code: "not_the_current_game") }
+    before = game_to_change(state, viewer, id)
     saved = SavedGame { ..before, game: play(before.game, action, tx.now) }
     save_current(edit state, viewer, id, saved)
     http.json_of(200, view(id, saved, tx.now))
   })
+}
+
+pub fn game_to_change(state: State, viewer: Viewer, id: Str) -> SavedGame {
+  saved = viewer.game(state, id)
+  if viewer.venue(state).current_game != id { fail error.conflict(code: "not_the_current_game") }
+  saved
 }
 
 fn play(game: Game, action: Action, now: Moment) -> Game {
@@ -171,7 +176,7 @@ fn play(game: Game, action: Action, now: Moment) -> Game {
   game.after(action, now) catch refusal { fail conflict_for(refusal) }
 }
 
-fn save_current(edit state: State, viewer: Viewer, id: Str, saved: SavedGame) {
+pub fn save_current(edit state: State, viewer: Viewer, id: Str, saved: SavedGame) {
   state.games.put((viewer.venue_id(), id), Private(viewer.venue_id(), saved))
   venue = viewer.venue(state)
   update_board(edit state, viewer, venue)
@@ -191,7 +196,7 @@ fn update_board(edit state: State, viewer: Viewer, venue: Venue) {
   state.venues.put(viewer.venue_id(), Private(viewer.venue_id(), updated))
 }
 
-fn conflict_for(refusal: Refusal) -> error.Error {
+pub fn conflict_for(refusal: Refusal) -> error.Error {
   match refusal {
     :not_started => error.conflict(code: "not_started")
     :period_in_progress => error.conflict(code: "period_in_progress")

@@ -15,6 +15,7 @@ import server/saved_state
 import ./access
 import ./accounts
 import ./board
+import ./clock
 import ./displays
 import ./games
 import ./mailing
@@ -38,6 +39,7 @@ fn add_routes(edit router: http.Router<Text>, mail_sender: smtp.Address) {
   operators.add_routes(edit router)
   presets.add_routes(edit router)
   games.add_routes(edit router)
+  clock.add_routes(edit router)
   displays.add_routes(edit router)
   board.add_routes(edit router)
   mailing.add_senders(edit router, mail_sender)

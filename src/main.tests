@@ -24,6 +24,7 @@ fn set_up_customer(name: Str) -> Customer {
     game = add_game(owner, venue, id)
     _ = owner.post("{game}/begin-period", "")
     _ = owner.post("{game}/points", `{"side":"home"}`)
+    _ = owner.put("{game}/clock", `{"period":1,"clock_ms":60000}`)
     if sudden_death { _ = owner.post("{game}/call-off", "") }
   }
 
@@ -37,6 +38,7 @@ fn set_up_customer(name: Str) -> Customer {
     refused: [
       (display, "POST PUT PATCH DELETE /* except /join-code /join /login /forgot /reset"),
       (display, "GET /venues/:venue/displays"),
+      (display, "GET /venues/:venue/games/:id/clock-corrections"),
       (display, "GET /venues/:venue/operators"),
     ],
     leavers: [

@@ -1,0 +1,264 @@
+import time
+import server/scenarios { Reply, kill, move_clock, start }
+import ./preset { Overtime, Preset }
+import ./samples
+import ./scenes {
+  Rink, add_game, add_operator, add_venue, open_rink, post_game, sign_up, with_server,
+}
+
+with scenarios
+
+const hockey: Preset = Preset { ..samples.hockey, break_seconds: [600, 600] }
+const football: Preset = Preset { ..samples.soccer, name: "Football", period_seconds: 2700 }
+
+// `period` is JSON.
+fn body(period: Str, clock_ms: Int) -> Text { "\{\"period\":{period},\"clock_ms\":{clock_ms}}" }
+
+fn set_clock(rink: Rink, period: Int, clock_ms: Int) -> Reply {
+  rink.ann.put("{rink.game}/clock", body("{period}", clock_ms))
+}
+
+fn set_overtime(rink: Rink, clock_ms: Int) -> Reply {
+  rink.ann.put("{rink.game}/clock", body(`"overtime"`, clock_ms))
+}
+
+fn listed(rink: Rink) -> Reply { rink.ann.get("{rink.game}/clock-corrections") }
+
+fn is_refused(reply: Reply, code: Str) -> Bool {
+  reply.status() == 409 and reply.text_at("error") == code
+}
+
+fn shows(game: Reply, status: Str, clock_ms: Int) -> Bool {
+  game.text_at("status") == status and game.int_at("period.clock_ms") == clock_ms
+}
+
+fn time_at(reply: Reply, field: Str) -> Moment {
+  time.parse(reply.text_at(field)) else panic("that isn't a time")
+}
+
+// What a countdown that showed `ms` at one reply shows at a later one. A scene's calls take a few
+// simulated milliseconds each, so that's never a round number.
+fn counted_down(ms: Int, earlier: Reply, later: Reply) -> Int {
+  (ms * 1ms - (time_at(later, "as_of") - time_at(earlier, "as_of"))).ms()
+}
+
+// Period 1 is stopped after about 100 seconds.
+fn stopped_rink() -> Rink {
+  rink = open_rink(hockey)
+  _ = rink.press("begin-period")
+  move_clock(100s)
+  _ = rink.press("stop-clock")
+  rink
+}
+
+test "a stopped clock stays where it's set, and a running one runs on from there" {
+  with_server(() => {
+    rink = stopped_rink()
+    stopped_at = rink.look().int_at("period.clock_ms")
+    live = rink.add_display().stream("/board/events")
+    expect live.next(200ms).contains("changed")
+    first = set_clock(rink, 1, 1_112_000)
+    expect shows(first, "stopped", 1_112_000) and live.next(200ms).contains("changed")
+    move_clock(1m)
+    expect shows(rink.look(), "stopped", 1_112_000)
+
+    started = rink.press("start-clock")
+    move_clock(10s)
+    second = set_clock(rink, 1, 500_000)
+    expect shows(second, "running", 500_000)
+    move_clock(5s)
+    later = rink.look()
+    expect shows(later, "running", counted_down(500_000, second, later))
+
+    items = [
+      (stopped_at, 1_112_000, first),
+      (counted_down(1_112_000, started, second), 500_000, second),
+    ].map(((from, to, reply)) => {
+      item = json.object().put("period", 1).put("from_ms", from).put("to_ms", to)
+      item.put("at", reply.text_at("as_of")).put("by_name", "ann@example.com").finish()
+    })
+
+    expect listed(rink).body == "\{\"items\":[{items.join(",")}],\"next\":null}"
+  })
+}
+
+test "the clock is read by the period's own rules, and a waiting edit takes effect at its end" {
+  with_server(() => {
+    rink = stopped_rink()
+    rink.save(Preset { ..hockey, period_seconds: 600, direction: :up })
+    corrected = set_clock(rink, 1, 900_000)
+    expect shows(corrected, "stopped", 900_000)
+    expect corrected.int_at("period.length_ms") == 1_200_000
+    expect corrected.int_at("preset.version") == 1
+
+    expect is_refused(set_clock(rink, 1, 1_200_001), "clock_out_of_range")
+    expect is_refused(set_clock(rink, 1, Int.max_value()), "clock_out_of_range")
+    expect set_clock(rink, 1, -1).status() == 400
+    expect is_refused(set_clock(rink, 2, 1_200_001), "wrong_period")
+
+    ended = set_clock(rink, 1, 0)
+    expect shows(ended, "on_break", 0) and ended.int_at("period.number") == 2
+    expect ended.int_at("preset.version") == 2 and ended.int_at("period.length_ms") == 600_000
+    expect ended.int_at("break_left_ms") == 600_000
+    expect listed(rink).int_at("items.size") == 2
+  })
+}
+
+test "a period that's reopened in the break has its own version, and then a whole break" {
+  with_server(() => {
+    rink = open_rink(hockey)
+    display = rink.add_display()
+    began = rink.press("begin-period")
+    move_clock(1300s)
+    rink.save(Preset { ..hockey, period_seconds: 900 })
+    live = display.stream("/board/events")
+    expect live.next(200ms).contains("changed")
+    unchanged = set_clock(rink, 1, 0)
+    expect unchanged.int_at("break_left_ms") == counted_down(1_800_000, began, unchanged)
+    expect listed(rink).int_at("items.size") == 0 and live.read_for(2s).is_empty()
+
+    reopened = set_clock(rink, 1, 1_000_000)
+    expect reopened.text_at("status") == "stopped" and live.next(200ms).contains("changed")
+    expect reopened.json_at("period")
+      == `{"number":1,"is_overtime":false,"clock_ms":1000000,"length_ms":1200000}`
+    expect reopened.int_at("preset.version") == 1 and reopened.int_at("pending_preset.version") == 2
+    expect listed(rink).int_at("items.0.from_ms") == 0
+
+    _ = set_clock(rink, 1, 3000)
+    started = rink.press("start-clock")
+    move_clock(3s)
+    at_break = rink.look()
+    expect at_break.int_at("break_left_ms") == counted_down(603_000, started, at_break)
+    expect at_break.int_at("preset.version") == 2
+    _ = rink.press("begin-period")
+    expect is_refused(set_clock(rink, 1, 3000), "wrong_period")
+  })
+}
+
+test "a finished game that's given time back is decided afresh, without an edit saved meanwhile" {
+  with_server(() => {
+    rink = open_rink(hockey)
+    rink.play_periods(3)
+    expect rink.correct(2, 1).text_at("status") == "finished"
+    overtime = Overtime { seconds: 600, break_seconds: 60, sudden_death: true }
+    rink.save(Preset { ..hockey, overtime })
+
+    reopened = set_clock(rink, 3, 4000)
+    expect shows(reopened, "stopped", 4000) and reopened.json_at("score") == `{"home":2,"away":1}`
+    expect reopened.int_at("preset.version") == 1 and reopened.json_at("pending_preset") == "null"
+
+    _ = rink.press("start-clock")
+    _ = rink.score("away")
+    move_clock(4s)
+    at_break = rink.look()
+    expect at_break.text_at("status") == "on_break"
+    expect at_break.json_at("period")
+      == `{"number":null,"is_overtime":true,"clock_ms":300000,"length_ms":300000}`
+    expect is_refused(set_overtime(rink, 4000), "wrong_period")
+  })
+}
+
+test "sudden death's clock can be set only while the score is level" {
+  with_server(() => {
+    rink = open_rink(hockey)
+    rink.play_periods(3)
+    _ = rink.correct(2, 2)
+    _ = rink.press("begin-period")
+    move_clock(40s)
+    won_at = rink.score("home").int_at("period.clock_ms")
+    expect is_refused(set_overtime(rink, 270_000), "game_over")
+
+    _ = rink.correct(2, 2)
+    expect shows(set_overtime(rink, 270_000), "stopped", 270_000)
+    expect sign_up("bo").put("{rink.game}/clock", body(`"overtime"`, 0)).status() == 404
+    expect listed(rink).int_at("items.0.from_ms") == won_at
+    expect listed(rink).json_at("items.0.period") == `"overtime"`
+
+    drawn = set_overtime(rink, 0)
+    expect shows(drawn, "finished", 0) and drawn.json_at("score") == `{"home":2,"away":2}`
+    expect shows(rink.correct(2, 2), "finished", 0)
+    expect shows(set_overtime(rink, 2000), "stopped", 2000)
+
+    started = rink.press("start-clock")
+    move_clock(1s)
+    result = rink.score("away")
+    expect shows(result, "finished", counted_down(2000, started, result))
+    expect result.json_at("score") == `{"home":2,"away":3}`
+  })
+}
+
+test "a clock that counts up ends at its length, and a reopened game can't be replaced" {
+  with_server(() => {
+    rink = open_rink(football)
+    rink.play_periods(1)
+    _ = rink.press("begin-period")
+    _ = rink.score("home")
+    expect shows(set_clock(rink, 2, 2_700_000), "finished", 2_700_000)
+
+    reopened = set_clock(rink, 2, 0)
+    expect shows(reopened, "stopped", 0) and reopened.int_at("period.number") == 2
+    expect listed(rink).int_at("items.1.from_ms") == 2_700_000
+    expect listed(rink).int_at("items.1.to_ms") == 0
+    expect is_refused(post_game(rink.ann, rink.venue, rink.preset_id), "game_not_over")
+  })
+}
+
+test "a game's list is for its own operators, and lasts until the game is deleted" {
+  with_server(() => {
+    rink = open_rink(hockey)
+    expect is_refused(set_clock(rink, 1, 1000), "not_started")
+    _ = rink.press("begin-period")
+    expect set_clock(rink, 1, 60_000).status() == 200
+    _ = rink.press("call-off")
+    expect is_refused(set_clock(rink, 1, 1000), "game_over")
+
+    next = Rink { ..rink, game: add_game(rink.ann, rink.venue, rink.preset_id) }
+    expect is_refused(set_clock(rink, 1, 1000), "not_the_current_game")
+    expect listed(rink).int_at("items.size") == 1 and listed(next).int_at("items.size") == 0
+    _ = next.press("begin-period")
+    expect set_clock(next, 1, 60_000).status() == 200
+
+    bo = sign_up("bo")
+    _ = add_venue(bo, "Gym")
+    for (outsider, status) in [(rink.add_display(), 401), (bo, 404)] {
+      for game in [rink.game, next.game] {
+        expect outsider.put("{game}/clock", body("1", 1000)).status() == status
+        expect outsider.get("{game}/clock-corrections").status() == status
+      }
+    }
+
+    expect rink.ann.delete(rink.game).status() == 204
+    expect listed(rink).status() == 404 and listed(next).int_at("items.size") == 1
+  })
+}
+
+test "a correction is listed once, and names its operator even after they've left" {
+  with_server(() => {
+    rink = stopped_rink()
+    bob = sign_up("bob").with_header("idempotency-key", "the-first-correction")
+    bobs_id = add_operator(rink.ann, rink.venue, "bob").text_at("id")
+    for _ in 0..2 {
+      expect bob.put("{rink.game}/clock", body("1", 60_000)).status() == 200
+    }
+
+    expect rink.ann.delete("{rink.venue}/operators/{bobs_id}").status() == 204
+
+    kill()
+    start([])
+    expect shows(rink.look(), "stopped", 60_000) and listed(rink).int_at("items.size") == 1
+    expect listed(rink).text_at("items.0.by_name") == "bob@example.com"
+  })
+}
+
+test "a malformed request gets 400, before any other refusal" {
+  with_server(() => {
+    rink = open_rink(hockey)
+    bad_periods = ["0", "101", "1.5", `"1"`, `"Overtime"`, "null"].map(period => body(period, 1000))
+    bad_clocks = ["-1", "0.5", `"1"`, "null"].map(ms => "\{\"period\":1,\"clock_ms\":{ms}}")
+    for bad in bad_periods + bad_clocks + [`{"period":1}`, `{"clock_ms":1000}`] {
+      expect rink.ann.put("{rink.game}/clock", bad).status() == 400
+    }
+
+    expect is_refused(set_clock(rink, 100, 0), "not_started")
+  })
+}

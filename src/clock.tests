@@ -1,3 +1,4 @@
+import tasks
 import time
 import server/scenarios { Reply, kill, move_clock, start }
 import ./preset { Overtime, Preset }
@@ -260,5 +261,79 @@ test "a malformed request gets 400, before any other refusal" {
     }
 
     expect is_refused(set_clock(rink, 100, 0), "not_started")
+  })
+}
+
+test "corrections that arrive together are listed in the order that they moved the clock" {
+  with_server(() => {
+    rink = stopped_rink()
+    var clock = rink.look().int_at("period.clock_ms")
+    replies = simulate(only: [], () => tasks.map_index(3, i => set_clock(rink, 1, 1000 + i)))
+    expect replies.all(reply => reply.status() == 200)
+    list = listed(rink)
+    expect list.int_at("items.size") == 3
+    for i in 0..3 {
+      expect list.int_at("items.{i}.from_ms") == clock
+      clock = list.int_at("items.{i}.to_ms")
+    }
+
+    expect shows(rink.look(), "stopped", clock)
+  })
+}
+
+test "a period is either reopened or followed by the next, even if both are asked for at once" {
+  with_server(() => {
+    rink = open_rink(hockey)
+    rink.play_periods(1)
+    (corrected, began) = simulate(only: [], () => {
+      tasks.all(() => set_clock(rink, 1, 12_000), () => rink.press("begin-period"))
+    })
+
+    if corrected.status() == 200 {
+      expect is_refused(began, "period_in_progress") and shows(rink.look(), "stopped", 12_000)
+    } else {
+      expect is_refused(corrected, "wrong_period") and listed(rink).int_at("items.size") == 0
+      expect rink.look().int_at("period.number") == 2
+    }
+  })
+}
+
+test "whatever fails while the clock is set, it jumps exactly if the jump is listed" {
+  with_server(() => {
+    rink = stopped_rink()
+    stopped_at = rink.look().int_at("period.clock_ms")
+    reply = simulate(() => set_clock(rink, 1, 12_000))
+    count = listed(rink).int_at("items.size")
+    expect count <= 1
+      and shows(rink.look(), "stopped", if count == 1 { 12_000 } else { stopped_at })
+    if reply.end is :status(200) { expect count == 1 }
+  })
+}
+
+test "a game has room for 1,000 corrections, even if two are sent for its last place at once" {
+  set_time_limit(2m)
+  with_server(() => {
+    rink = stopped_rink()
+    for clock_ms in 1..1_000 { expect set_clock(rink, 1, clock_ms).status() == 200 }
+    replies = tasks.map_index(2, _ => set_clock(rink, 1, 1_000))
+    expect replies.count(reply => reply.status() == 200) == 1
+    expect replies.any(reply => is_refused(reply, "too_many_corrections"))
+
+    // The other refusals come first, and what wouldn't be listed is still accepted.
+    expect is_refused(set_clock(rink, 1, 1_200_001), "clock_out_of_range")
+    expect is_refused(set_clock(rink, 1, 0), "too_many_corrections")
+    expect shows(rink.look(), "stopped", 1_000)
+    _ = rink.press("start-clock")
+    move_clock(1s)
+    expect set_clock(rink, 1, 0).text_at("status") == "on_break"
+    expect is_refused(set_clock(rink, 1, 1), "too_many_corrections")
+
+    var cursor = ""
+    for first in 1..=1_000 by 200 {
+      page = rink.ann.get("{rink.game}/clock-corrections?limit=200&from={cursor}")
+      for i in 0..200 { expect page.int_at("items.{i}.to_ms") == first + i }
+      expect (page.json_at("next") == "null") == (first == 801)
+      if first < 801 { cursor = page.text_at("next") }
+    }
   })
 }

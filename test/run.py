@@ -132,6 +132,12 @@ try:
     for stream in streams:
         wait_for_change(stream)
 
+    # The game's list of clock corrections is filled.
+    for taken in range(1_000):
+        call(ann, "PUT", f"{game}/clock", {"period": 1, "clock_ms": DAY * 1000 - taken})
+    refusal = call(ann, "PUT", f"{game}/clock", {"period": 1, "clock_ms": 1}, 409)
+    assert refusal["error"] == "too_many_corrections"
+
     # It's all really on the disk.
     server.kill()
     server.wait()
@@ -141,10 +147,13 @@ try:
     assert shown["pending_preset"]["rules"]["period_seconds"] == 60
     assert count_items(keys[0], f"{venue}/presets") == 1_000
     assert count_items(keys[0], f"{venue}/games") == 10_000
+    assert count_items(ann, f"{game}/clock-corrections") == 1_000
 
     call(ann, "POST", f"{game}/call-off")
     refusal = call(ann, "POST", f"{venue}/games", {"preset_id": preset_id}, 409)
     assert "too_many_games" in json.dumps(refusal)
+    call(ann, "DELETE", game, status=204)
+    call(ann, "GET", f"{game}/clock-corrections", status=404)
 
     server.terminate()
     assert server.wait(timeout=30) == 0

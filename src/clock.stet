@@ -6,6 +6,8 @@ import server/members { Members }
 import server/private_rows { Private }
 import server/verbs { Verbs }
 import ./access
+import ./game { ClockJump, Game }
+import ./game_rules
 import ./games
 import ./paging { Page, Wanted }
 import ./period { Stage }
@@ -44,22 +46,39 @@ data NewClock is Json { period: PeriodName, clock_ms: ClockMs }
 fn set(caller: SignedIn<Text>, request: Request, venue: Str, id: Str, new: NewClock) -> Response {
   database.write(request, caller, (state, tx) => {
     viewer = access.writer_for(state, tx, venue)
-    before = games.game_to_change(state, viewer, id)
-    clock = Duration.from_ms(new.clock_ms)
-    change = before.game.with_clock(new.period.stage(), clock, tx.now) catch refusal {
-      fail games.conflict_for(refusal)
+    var saved = games.game_to_change(state, viewer, id)
+    if apply(saved.game, new, tx.now) is some((game, jump)) {
+      place = state.corrections.count_under((venue, id))
+      if place >= max_corrections_per_game { fail error.conflict(code: "too_many_corrections") }
+
+      saved.game = game
+      games.save_current(edit state, viewer, id, saved)
+      correction = ClockCorrection { jump, at: tx.now, by: tx.user_id }
+      state.corrections.insert((venue, id, place), Private(venue, correction))
     }
 
-    (game, jump) = change else return http.json_of(200, games.view(id, before, tx.now))
-    place = state.corrections.count_under((venue, id))
-    if place >= max_corrections_per_game { fail error.conflict(code: "too_many_corrections") }
-
-    correction = ClockCorrection { jump, at: tx.now, by: tx.user_id }
-    state.corrections.insert((venue, id, place), Private(venue, correction))
-    saved = SavedGame { ..before, game }
-    games.save_current(edit state, viewer, id, saved)
     http.json_of(200, games.view(id, saved, tx.now))
   })
+}
+
+fn apply(game: Game, new: NewClock, now: Moment) -> (Game, ClockJump)? {
+  // This is all that `State.rules` needs.
+  claim if succeeds and result is some((changed, jump)) {
+    is_true_jump(game, changed, jump, now)
+      and identical(changed.latest, game.latest)
+      and changed.phase is not :called_off
+      and game_rules.leaves_no_early_draw(game, changed)
+  }
+
+  game.with_clock(new.period.stage(), Duration.from_ms(new.clock_ms), now) catch refusal {
+    fail games.conflict_for(refusal)
+  }
+}
+
+// Unless this is opaque, the proofs of the other rules get lost in it.
+spec fn is_true_jump(before: Game, after: Game, jump: ClockJump, now: Moment) -> Bool {
+  opaque
+  game_rules.makes_jump(before, after, jump, now)
 }
 
 data CorrectionView is Json {

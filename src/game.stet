@@ -58,6 +58,8 @@ pub type Game {
     stage_after(last.period.stage, @latest.preset, @score) is not none
   }
 
+  claim if @is_called_off_unplayed { @phase is :called_off }
+
 pub Game is store.Row
 
 pub fn Game.new(take version: Version) -> Game {
@@ -139,6 +141,10 @@ pub fn Game.next_period(self) -> Period? {
 // The period that began last, whether it's in progress or has ended. A game that's called off
 // doesn't keep it.
 pub fn Game.last_period(self) -> Period? {
+  claim (result is none) == (@phase is :not_started | :called_off)
+  claim if @phase is :playing(period) { result == period }
+  claim if @phase is :on_break(last) | :finished(last) { result == last.period }
+
   match @phase {
     :playing(period) => period
     :on_break(last) | :finished(last) => last.period
@@ -377,6 +383,9 @@ pub fn Game.after(self, action: Action, now: Moment) -> Game {
   claim if action is :call_off { succeeds == (before.phase is not :finished(_) | :called_off) }
   claim if succeeds { (result.phase is :called_off) == (action is :call_off) }
   claim if before.phase is :called_off { fails }
+  claim if succeeds and action is :call_off {
+    result.is_called_off_unplayed == (before.phase is :not_started)
+  }
 
   // Points go to the side that scored them, a correction sets the score, and nothing else moves it.
   claim if succeeds {
@@ -474,6 +483,70 @@ spec fn Game.tried(self, action: Action, now: Moment) -> Game? {
 // made. Returns none if that period has ended and is only set to its end, which changes nothing.
 pub fn Game.with_clock(self, stage: Stage, clock: Duration, now: Moment) -> (Game, ClockJump)? {
   require clock >= 0s
+  spec before = @at(now)
+  claim never panics
+
+  // It's refused for the first of these reasons that applies, and for no other.
+  claim if before.phase is :not_started or before.is_called_off_unplayed {
+    fails Refusal.not_started
+  } else if before.last_period() is some(period) {
+    if period.is_sudden_death() and @score.home != @score.away {
+      fails Refusal.game_over
+    } else if period.stage != stage {
+      fails Refusal.wrong_period
+    } else if clock > period.length() {
+      fails Refusal.clock_out_of_range
+    } else {
+      succeeds
+    }
+  } else {
+    fails Refusal.game_over
+  }
+
+  // The period is then in progress, unless it's set to its end. If it had ended already, that
+  // changes nothing.
+  claim if succeeds and before.last_period() is some(period) {
+    match result {
+      some((game, _)) => (game.phase is :playing(_)) == (clock != end_of(period))
+        and (before.phase is :playing(_) or game.phase is :playing(_))
+      none => before.phase is not :playing(_) and clock == end_of(period)
+    }
+  }
+
+  // It shows exactly that value, by the version that it began with, and the jump says so. The
+  // score stays as it was, and so does an edit that had reached the game.
+  claim if succeeds and result is some((game, jump)) {
+    before.last_period() is some(period)
+      and game.last_period() is some(set)
+      and set.stage == period.stage
+      and set.version == period.version
+      and set.clock(now) == clock
+      and jump == ClockJump { stage, from: period.clock(now), to: clock }
+      and game.score == @score
+      and game.latest == @latest
+  }
+
+  // A running clock runs on from there. One that was stopped, or had ended, stands still.
+  claim if succeeds and result is some((game, _)) and game.phase is :playing(set) {
+    if before.phase is :playing(period) and period.running_since is not none {
+      every later: Moment {
+        if later >= now {
+          set.elapsed(later) == min(set.elapsed(now) + (later - now), set.length())
+        }
+      }
+    } else {
+      set.running_since is none
+    }
+  }
+
+  // A period that's set to its end has just run out, and the usual rules decide what follows.
+  claim if succeeds
+      and result is some((game, _))
+      and game.phase is :on_break(last) | :finished(last) {
+    last.at == now
+      and (every later: Moment { last.period.elapsed(later) == last.period.length() })
+      and game.is_rightly_decided()
+  }
 
   game = @at(now)
   if game.phase is :not_started or game.is_called_off_unplayed { fail Refusal.not_started }
@@ -492,6 +565,30 @@ pub fn Game.with_clock(self, stage: Stage, clock: Duration, now: Moment) -> (Gam
 
   if not is_in_progress { return none }
   (decide(Ended { period: set.stopped(now), at: now }, game.latest, game.score), jump)
+}
+
+// What a period's clock shows once its time has run out.
+spec fn end_of(period: Period) -> Duration {
+  if period.version.preset.direction is :down { 0s } else { period.length() }
+}
+
+// A period that's ended by a mistyped time can always be put back, until something else is done.
+// However much later that is, it leaves the game just as if the clock had been stopped instead.
+pub proof fn mistyped_end_costs_nothing(game: Game, now: Moment, later: Moment) {
+  require game.at(now).phase is :playing(_)
+
+  claim if game.at(now).phase is :playing(period) {
+    game.tried_setting(period.stage, end_of(period), now) is some(ended)
+      and ended.phase is not :playing(_)
+      and ended.tried_setting(period.stage, period.clock(now), later)
+        == game.tried(:stop_clock, now)
+  }
+}
+
+spec fn Game.tried_setting(self, stage: Stage, clock: Duration, now: Moment) -> Game? {
+  if clock < 0s { return none }
+  (game, _) = try (@with_clock(stage, clock, now) catch _ { return none })
+  game
 }
 
 // An edit that's waiting for the break isn't in force yet.
@@ -521,6 +618,8 @@ fn Game.with_score(self, score: Score, now: Moment) -> Game {
 // ended level, the game gets its overtime. If the score that ended sudden death is taken back, the
 // overtime goes on from where its clock stopped.
 fn Game.with_final_score(self, last: Ended, score: Score) -> Game {
+  proved require @phase is :finished(_)
+
   period = last.period.stopped(last.at)
   if period.is_sudden_death() and period.played < period.length() and score.home == score.away {
     return Game { ..self, score, phase: :playing(period) }

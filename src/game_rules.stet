@@ -46,15 +46,15 @@ fn begins_next(game: Game, begun: Period, now: Moment) -> Bool {
 // Setting the clock moves that of the period that began last, just as `jump` says. The period keeps
 // its version, and is then in progress, unless this brought it to its end.
 pub fn makes_jump(before: Game, after: Game, jump: ClockJump, now: Moment) -> Bool {
-  (was, is_now) = (before.at(now), after.at(now))
-  period = was.last_period() else return false
-  set = is_now.last_period() else return false
-  is_ended_by_it = was.phase is :playing(_) and set.elapsed(now) == set.length()
+  period = before.last_period() else return false
+  set = after.last_period() else return false
+  has_time_left = set.elapsed(now) < set.length()
   jump == ClockJump { stage: period.stage, from: period.clock(now), to: set.clock(now) }
     and set.stage == period.stage
     and set.version == period.version
     and after.score == before.score
-    and (is_now.phase is :playing(_) or is_ended_by_it)
+    and (after.phase is :playing(_)) == has_time_left
+    and (has_time_left or period.elapsed(now) < period.length())
 }
 
 // No change leaves a game drawn with sudden-death time unplayed. Older data has such draws, and

@@ -86,29 +86,42 @@ pub State is saved_state.Stored {
     proved require kept_true_owners
 
     whole_periods = games.all_changes(before.games, ((id, game_id), old_row, new_row) => {
+      // `true_jumps` covers a change that lists a clock correction.
+      listed = corrections.count_under((id, game_id))
+      if listed > before.corrections.count_under((id, game_id)) { return true }
       reader = private_rows.read_as(id)
       keeps_periods_whole(open(old_row, reader), open(new_row, reader), tx.now)
-        or after.lists_jump(before, reader, game_id, tx.now)
     })
 
     kept_whole_periods =
       tx.keeps_rule("periods are played in order, each by one version", whole_periods)
     proved require kept_whole_periods
 
-    true_record = corrections.all_changes(
+    true_jumps = corrections.all_changes(before.corrections, ((id, game_id, _), _, new_row) => {
+      reader = private_rows.read_as(id)
+      listed = open(new_row, reader) else return true
+      was = open(before.games.get((id, game_id)), reader) else return false
+      saved = open(games.get((id, game_id)), reader) else return false
+      game_rules.makes_jump(was.game, saved.game, listed.jump, tx.now)
+    })
+
+    kept_true_jumps = tx.keeps_rule("a clock jumps just as its correction says", true_jumps)
+    proved require kept_true_jumps
+
+    appended = corrections.all_changes(
       before.corrections,
       ((id, game_id, place), old_row, new_row) => {
-        if new_row is none { return not games.has((id, game_id)) }
-        reader = private_rows.read_as(id)
+        listed = open(new_row, private_rows.read_as(id)) else return not games.has((id, game_id))
         old_row is none
           and place == before.corrections.count_under((id, game_id))
-          and after.lists_jump(before, reader, game_id, tx.now)
-          and open(new_row, reader)?.by == tx.user_id
+          and listed.by == tx.user_id
+          and listed.at == tx.now
       },
     )
 
-    kept_true_record = tx.keeps_rule("clock corrections are true, and never rewritten", true_record)
-    proved require kept_true_record
+    kept_appended =
+      tx.keeps_rule("clock corrections are signed, dated and never rewritten", appended)
+    proved require kept_appended
 
     none_left = games.all_changes(before.games, ((id, game_id), _, new_row) => {
       new_row is not none or corrections.count_under((id, game_id)) == 0
@@ -211,17 +224,6 @@ fn keeps_periods_whole(before: SavedGame?, after: SavedGame?, now: Moment) -> Bo
   kept = after else return was.game.at(now).is_over()
   game_rules.keeps_its_period(was.game, kept.game, now)
     and game_rules.moves_on_in_order(was.game, kept.game, now)
-}
-
-// Whether this change adds a correction to the end of a game's list, and moves its clock as that
-// says.
-fn State.lists_jump(self, before: State, reader: Reader, game_id: Str, now: Moment) -> Bool {
-  key = (reader.owner, game_id, before.corrections.count_under((reader.owner, game_id)))
-  if before.corrections.has(key) { return false }
-  listed = open(@corrections.get(key), reader) else return false
-  was = open(before.games.get((reader.owner, game_id)), reader) else return false
-  saved = open(@games.get((reader.owner, game_id)), reader) else return false
-  listed.at == now and game_rules.makes_jump(was.game, saved.game, listed.jump, now)
 }
 
 fn State.current_game_id(self, reader: Reader) -> Text? {

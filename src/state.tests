@@ -185,6 +185,9 @@ fn broken_by_listing(before: Game, after: Game, correction: ClockCorrection) -> 
   })
 }
 
+const true_jumps = "a clock jumps just as its correction says"
+const appended = "clock corrections are signed, dated and never rewritten"
+
 test "a clock jumps only as a new correction says" {
   (game, clock) = each((begun(3, 5m), 1m), (begun(3, 5m), 0s), (begun(3, 25m), 1m))
   (set, listed) = set_to(game, clock)
@@ -196,9 +199,8 @@ test "a clock jumps only as a new correction says" {
     ClockCorrection { ..listed, jump: ClockJump { ..jump, stage: :regulation(2) } },
     ClockCorrection { ..listed, jump: ClockJump { ..jump, from: jump.from + 1ms } },
     ClockCorrection { ..listed, jump: ClockJump { ..jump, to: jump.to + 1ms } },
-    ClockCorrection { ..listed, at: noon - 1ms },
   ] {
-    expect broken_by_listing(game, set, bad) == in_order
+    expect broken_by_listing(game, set, bad) == true_jumps
   }
 
   // One that's listed already can't be used again.
@@ -212,27 +214,40 @@ test "a correction can't change a period's version, its number or the score, or 
   (set, listed) = set_to(game, 1m)
   renamed = Version { ..first_version, preset: Preset { ..hockey, name: "Ice hockey" } }
   for bad in [begun(3, 19m, renamed), begun(2, 19m), set.after(:score(:home, 1), noon)] {
-    expect broken_by_listing(game, bad, listed) == in_order
+    expect broken_by_listing(game, bad, listed) == true_jumps
   }
 
   at_its_end = ClockCorrection { ..listed, jump: ClockJump { ..listed.jump, from: 0s, to: 0s } }
-  expect broken_by_listing(begun(3, 25m), begun(3, 20m), at_its_end) == in_order
+  expect broken_by_listing(begun(3, 25m), begun(3, 20m), at_its_end) == true_jumps
 }
-
-const true_record = "clock corrections are true, and never rewritten"
 
 test "a correction is listed last, under its operator, and only if the clock was set" {
   game = begun(3, 5m)
   (set, listed) = set_to(game, 1m)
-  expect broken_by_listing(game, game, listed) == true_record
-  expect broken_by_listing(game, set, ClockCorrection { ..listed, by: "bo" }) == true_record
+  expect broken_by_listing(game, game, listed) == true_jumps
+  for bad in [
+    ClockCorrection { ..listed, by: "bo" },
+    ClockCorrection { ..listed, at: noon - 1ms },
+  ] {
+    expect broken_by_listing(game, set, bad) == appended
+  }
+
   expect broken_by(game, state => {
     state.put_game("1", set)
     for place in [0, 1] { state.put_correction(place, listed) }
-  }) == true_record
+  }) == appended
 
   expect broken_by(game, state => state.corrections.put(("rink", "1", 0), Private("gym", listed)))
     == "a row belongs to the venue that it's filed under"
+}
+
+test "a new correction can't take the place of one that's listed" {
+  game = begun(3, 5m).after(:stop_clock, noon)
+  (_, unmoved) = set_to(game, 15m)
+  var before = rink_with(game)
+  before.put_correction(0, ClockCorrection { ..unmoved, by: "bo" })
+  expect broken_in(before, state => state.put_correction(1, unmoved)) == ""
+  expect broken_in(before, state => state.put_correction(0, unmoved)) == appended
 }
 
 test "a correction stays as it is until its game is deleted, and no longer" {
@@ -242,8 +257,8 @@ test "a correction stays as it is until its game is deleted, and no longer" {
   before.put_board(none)
   before.put_correction(0, listed)
   rewritten = ClockCorrection { ..listed, at: noon - 1s }
-  expect broken_in(before, state => state.put_correction(0, rewritten)) == true_record
-  expect broken_in(before, state => state.corrections.remove(("rink", "1", 0))) == true_record
+  expect broken_in(before, state => state.put_correction(0, rewritten)) == true_jumps
+  expect broken_in(before, state => state.corrections.remove(("rink", "1", 0))) == appended
   expect broken_in(before, state => state.games.remove(("rink", "1")))
     == "clock corrections are deleted with their game"
   expect broken_in(before, state => {

@@ -56,6 +56,8 @@
   ended period to its end isn't listed, wakes no display, and is accepted even if the list is full.
 - Setting the clock of a game that was called off before its first period gets `not_started`. If it
   was called off before clocks could be set, it gets `game_over`, since that data doesn't say when.
+- A `clock_ms` that's written with an exponent, or doesn't fit in 64 bits, gets 400, as any number
+  in a request does.
 - A game's clock corrections last until it's deleted, even once it's replaced.
 - A game has to be finished or called off before it's replaced or deleted. Once replaced, it can't
   be changed.

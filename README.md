@@ -38,6 +38,13 @@ Replace each word in capitals with the value from an earlier reply. CODE is in t
     curl $url/board -H 'Authorization: Bearer KEY'
     curl $url/board/events -H 'Authorization: Bearer KEY' -N
 
+If the horn has gone for period 1 and the referee says to put 12 seconds back, set its clock. The
+period reopens, stopped at 12 seconds, and that works even if the game had finished.
+
+    curl $url/venues/VENUE/games/GAME/clock -H "$ann" -X PUT --json '{"period": 1, "clock_ms": 12000}'
+    curl $url/venues/VENUE/games/GAME/start-clock -H "$ann" -X POST
+    curl $url/venues/VENUE/games/GAME/clock-corrections -H "$ann"
+
 ## Routes
 
 | Route | Body | |
@@ -51,7 +58,7 @@ Replace each word in capitals with the value from an earlier reply. CODE is in t
 | `GET /healthz` | | |
 
 The rest are under `/venues/:venue`, and are for that venue's operators. Its displays may also `GET`
-the board, the presets and the games.
+the board, the presets and the games, but not a game's clock corrections.
 
 | Route | Body | |
 |-|-|-|
@@ -63,6 +70,8 @@ the board, the presets and the games.
 | `POST /games/:id/stop-clock`, `/start-clock`, `/call-off` | | |
 | `POST /games/:id/points` | `side` (`home` or `away`), `points` (1 if left out) | Adds to the score |
 | `PUT /games/:id/score` | `home`, `away` | Corrects the score. A level one resumes an overtime that sudden death ended early |
+| `PUT /games/:id/clock` | `period` (its number, or `"overtime"`), `clock_ms` | Sets what the clock shows, for the period that began last |
+| `GET /games/:id/clock-corrections` | | Oldest first, each with `period`, `from_ms`, `to_ms`, `at` and `by_name`, the operator's address |
 | `GET`, `POST /displays` and `DELETE /displays/:id` | `name`, and `password` if the login is over ten minutes old | Replies with the display's `key`, just this once. `registered_by` and `registered_by_name` are the id and address of whoever registered it |
 | `GET`, `POST /operators` and `DELETE /operators/:id` | `name` | Shares the venue with someone who has joined |
 
@@ -81,12 +90,31 @@ An edit gets 409 `cuts_game_short`, and saves nothing, if it would take away all
 periods that a game under way has still to begin, or its overtime when only that is left. Send it
 again with `?cut_game_short=true` if that's what you meant.
 
+Setting the clock never changes the score. `clock_ms` is read by the length and direction that the
+period began with, so its end is 0 counting down, or its length counting up.
+
+| The period | Set to its end | Set to anything else |
+|-|-|-|
+| In progress | It ends at once, as if it had run out | A running clock runs on from there, and a stopped one stays stopped |
+| Ended | Nothing changes, and it isn't listed | It reopens, `stopped`, with the version that it began with |
+
+It gets 409 for the first of these that applies: `not_the_current_game`, `not_started`, `game_over`,
+`wrong_period`, `clock_out_of_range`, and `too_many_corrections` once 1,000 are listed. `game_over`
+means that the game was called off, or that a side is ahead after sudden death. To take that goal
+back, correct the score first.
+
 ## What's proved, and what's tested
 
 Proved of how a game is played and shown, for every preset, game and time:
 - The clock that's sent is between zero and the length that the preset beside it gives the period.
-  It keeps real time while it runs and stands still while it's stopped, and no action winds it on or
-  back. A period ends when its time runs out, and sooner only by sudden death or being called off.
+  It keeps real time while it runs and stands still while it's stopped, and no action but setting it
+  winds it on or back. A period ends when its time runs out, and sooner only by sudden death, being
+  set to its end or being called off.
+- Setting the clock does what the table above says, to exactly that value. The period keeps its
+  version, and the game keeps its score and any edit that had reached it. A game refuses just for
+  the four reasons from `not_started` to `clock_out_of_range`, in that order.
+- A period that's set to its end by mistake can be put back, however much later, if nothing else has
+  been done. The game is then just as if the clock had been stopped instead.
 - An edit that's saved during a period doesn't change its clock, its rules or when it ends, and is
   shown as pending. One that's saved after the game is over doesn't change the game.
 - A game refuses an edit just if it would cut the game short and isn't confirmed. No unconfirmed
@@ -99,28 +127,31 @@ Proved of how a game is played and shown, for every preset, game and time:
   it. A sudden-death overtime ends at the first score with that side ahead, and is never in play
   while a side is ahead.
 - If a score ended sudden death early, a correction to a level score resumes it, and nothing else
-  does. It's then stopped, with the version that it began with and exactly the time that it had
-  left.
+  does while a side is ahead. It's then stopped, with the version that it began with and exactly the
+  time that it had left. No score correction reopens one that ran out.
 - The score, status and period that are sent are the game's own. A break counts down in real time
   from the length that the preset gives it, and rests at zero.
 
 Proved of what every route saves, including any that's added later, and checked again at each save:
-- No period mixes two versions. A period in progress keeps its version and its clock, and periods
-  begin in order, each with the latest version that its game was given.
+- No period mixes two versions. A period keeps its version, even if it's corrected or reopened, and
+  periods begin in order, each with the latest version that its game was given.
+- A clock jumps only in a change that adds that jump to the end of the game's list, with the true
+  period, values, time and operator. Nothing else is listed. A list is never rewritten, and is
+  deleted with its game and no sooner.
 - Saving an edit of a preset gives it to the current game, if that's played by it and isn't over.
   A game's rules come from nowhere else.
-- A game that has finished or been called off keeps its rules. Calling it off during a period leaves
-  it with that period's, even if an edit was waiting.
-- No change turns a sudden-death overtime into a draw with time unplayed, or resumes one that ran
-  out.
+- A game that has finished or been called off gets no new rules. Calling it off during a period
+  leaves it with that period's, even if an edit was waiting.
+- No change turns a sudden-death overtime into a draw with time left on its clock. Only a listed
+  correction reopens one that ran out.
 - A game isn't replaced or deleted until it's over, and only the current one can be changed.
 - Each change to the current game raises the revision that its displays wait on.
-- Only a venue's operators can change it, its presets or its games.
+- Only a venue's operators can change it, its presets, its games or their lists of corrections.
 - No venue is created unless its creator passes the check against `VENUE_CREATORS`. Reading that
   setting, and matching its addresses to accounts, are only tested.
 
-It's also proved that a route can open a venue's saved presets and games only for that venue's own
-operators and displays.
+It's also proved that a route can open a venue's saved presets, games and clock corrections only for
+that venue's own operators and displays. That displays can't read the corrections is only tested.
 
 Where the proofs stop:
 - They trust the library to store rows, to write JSON, and to say whose a session or a key is.
@@ -133,6 +164,6 @@ Where the proofs stop:
   or how many presets and games. What the time that a reply takes gives away isn't tested.
 
 Also only tested: joining, password reset, that a display's key changes nothing, who may make and
-revoke keys, who is named as registering each, that live events arrive, the limits, and that saves
-survive crashes, repeats and requests that arrive together. Mail is tested with a simulated relay,
-and not a real one.
+revoke keys, who is named as registering each, how clock corrections are shown and paged, that live
+events arrive, the limits, and that saves survive crashes, repeats and requests that arrive
+together. Mail is tested with a simulated relay, and not a real one.

@@ -1,8 +1,16 @@
 # Notes
 
+## Open questions about the spec
+- **Should a switch of preset that cuts the game short need confirming?** Its ticket lists no such
+  refusal. But picking the wrong preset could then end a game for good, which rule 11 is there to
+  prevent. So it gets 409 `cuts_game_short` without `?cut_game_short=true`, just as an edit does.
+- **What does a switch do during a period?** Its ticket has no such case. By rule 1 it's accepted
+  and waits for the break, as `pending_preset`. So the period in progress keeps the wrong preset's
+  length, and the table can set its clock to make up for that.
+
 ## What must always hold
-1. An edit never changes the period in progress, and no period mixes two versions of a preset. The
-   edit takes effect at the next break.
+1. An edit or a switch of preset never changes the period in progress, and no period mixes two
+   presets or two versions of one. The change takes effect at the next break.
 2. However much time has passed, the clock shows between zero and the period's length.
 3. Overtime starts only when the preset allows it and regulation has ended level.
 4. A sudden-death overtime ends at the first score, and is never in play while a side is ahead.
@@ -16,10 +24,12 @@
    rewritten.
 9. Points go to the side that scored them, and only a correction otherwise changes the score.
 10. A game that has finished or been called off keeps the rules that it ended with.
-11. An edit never cuts a game short unless the operator has confirmed it.
+11. An edit or a switch never cuts a game short unless the operator has confirmed it.
 12. Where `VENUE_CREATORS` is set, only those accounts can create a venue.
-13. A period that's corrected or reopened keeps the version that it began with, and its clock stays
-    between zero and its length.
+13. A period that's corrected or reopened keeps the preset and version that it began with, and its
+    clock stays between zero and its length.
+14. A switch never changes the score, or any preset in the library.
+15. A game is only ever played by presets from its own venue's library.
 
 ## Other rules
 - Presets belong to a venue, and its operators share them. They all have the same rights.
@@ -41,6 +51,14 @@
   counting an edit that's waiting. Whatever the score, an edit cuts it short if no regulation period
   would be left to begin, and either one was before, or the edit removes the overtime.
 - Of two edits to a preset, the later replaces the earlier. Deleting a preset doesn't affect a game.
+- A switch reaches a game just as an edit does, so what's said here of when an edit takes effect,
+  waits, is dropped or needs confirming goes for a switch too.
+- A game's preset is the one that it was last given, even while that waits for the break. Only that
+  one's edits reach it. Switching back within the period leaves nothing pending, unless the period's
+  preset has been edited since it began.
+- Naming the preset that a game was last given wakes no display, and doesn't fetch an edit that the
+  game missed while it was finished. It still gets 404 if that preset has been deleted, and 409 if
+  the game is over or replaced.
 - Points can be added during a break, for a score on the horn. Once the game has finished only a
   correction of the score or the clock is accepted. A score that leaves regulation level gives the
   game its overtime.

@@ -7,8 +7,9 @@ import server/http { SignedIn }
 import server/members { Members }
 import server/private_rows { Private, Reader }
 import server/saved_state { Tx }
+import ./game { Game }
 import ./preset { Version }
-import ./state { SavedGame, State, Venue }
+import ./state { State, Venue }
 import ./venue_creators { VenueCreators }
 
 // A display's key gets 401 from every route that isn't under one of these.
@@ -71,15 +72,15 @@ pub fn Viewer.open<T: Copy + Owned>(self, row: Private<T>?) -> T {
 pub fn Viewer.venue(self, state: State) -> Venue { @open(state.venues.get(@reader.owner)) }
 
 pub fn Viewer.preset(self, state: State, id: Str) -> Version {
-  @open(state.presets.get((@reader.owner, id)))
+  Version(id, @open(state.presets.get((@reader.owner, id))))
 }
 
-pub fn Viewer.game(self, state: State, id: Str) -> SavedGame {
+pub fn Viewer.game(self, state: State, id: Str) -> Game {
   @open(state.games.get((@reader.owner, id)))
 }
 
 // Returns it with its id.
-pub fn Viewer.current_game(self, state: State) -> (Text, SavedGame)? {
+pub fn Viewer.current_game(self, state: State) -> (Text, Game)? {
   id = try @venue(state).current_game
   (id, @game(state, id))
 }

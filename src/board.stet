@@ -7,7 +7,6 @@ import server/updates
 import server/verbs { Verbs }
 import ./access
 import ./game_view { GameView }
-import ./games
 import ./state { database }
 
 pub fn add_routes(edit router: http.Router<Text>) {
@@ -30,7 +29,7 @@ fn show(caller: SignedIn<Text>, request: Request, venue: Str) -> Board {
   (now, accounts) = (Clock.now(), database.members())
   database.read(request, state => {
     viewer = access.viewer_for(state, accounts, caller, venue)
-    game = viewer.current_game(state).map(((id, saved)) => games.view(id, saved, now))
+    game = viewer.current_game(state).map(((id, current)) => GameView(id, current, now))
     Board { venue_id: venue, venue_name: viewer.venue(state).name, game }
   })
 }
@@ -42,8 +41,8 @@ fn watch(caller: SignedIn<Text>, edit out: http.Stream, request: Request, venue:
     viewer = access.viewer_for(state, database.members(), caller, venue)
 
     // Nothing is saved when a period runs out, so the revision alone would miss that.
-    is_playing = viewer.current_game(state) is some((_, saved))
-      and saved.game.at(Clock.now()).phase is :playing(_)
+    is_playing =
+      viewer.current_game(state) is some((_, game)) and game.at(Clock.now()).phase is :playing(_)
     some((viewer.venue(state).board_revision, is_playing))
   })
 }

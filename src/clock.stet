@@ -8,11 +8,12 @@ import server/verbs { Verbs }
 import ./access
 import ./game { ClockJump, Game }
 import ./game_rules
+import ./game_view { GameView }
 import ./games
 import ./paging { Page, Wanted }
 import ./period { Stage }
 import ./preset { PeriodCount }
-import ./state { ClockCorrection, database, SavedGame }
+import ./state { ClockCorrection, database }
 
 const max_corrections_per_game = 1_000
 
@@ -47,17 +48,17 @@ fn set(caller: SignedIn<Text>, request: Request, venue: Str, id: Str, new: NewCl
   database.write(request, caller, (state, tx) => {
     viewer = access.writer_for(state, tx, venue)
     var saved = games.game_to_change(state, viewer, id)
-    if apply(saved.game, new, tx.now) is some((game, jump)) {
+    if apply(saved, new, tx.now) is some((game, jump)) {
       place = state.corrections.count_under((venue, id))
       if place >= max_corrections_per_game { fail error.conflict(code: "too_many_corrections") }
 
-      saved.game = game
+      saved = game
       games.save_current(edit state, viewer, id, saved)
       correction = ClockCorrection { jump, at: tx.now, by: tx.user_id }
       state.corrections.insert((venue, id, place), Private(venue, correction))
     }
 
-    http.json_of(200, games.view(id, saved, tx.now))
+    http.json_of(200, GameView(id, saved, tx.now))
   })
 }
 

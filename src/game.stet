@@ -1,8 +1,10 @@
 // A game, from its first period to its result. Nothing here reads the time or the store.
+part old_game
+
 import server/store
 import ./game_rules
 import ./period { Period, Stage }
-import ./preset { Preset, Version }
+import ./preset { Preset, SavedPreset, Version }
 
 pub type Points = Int where 0 <= it <= 1_000_000
 pub type PointsScored = Int where 1 <= it <= 1_000_000
@@ -60,7 +62,10 @@ pub type Game {
 
   claim if @is_called_off_unplayed { @phase is :called_off }
 
-pub Game is store.Row
+pub Game is store.Row {
+  version = 2
+  fn upgrade(take old: SavedGameV1) -> Game { old.game.of(old.preset_id) }
+}
 
 pub fn Game.new(take version: Version) -> Game {
   claim result.latest == version and result.phase is :not_started

@@ -1,16 +1,22 @@
+import bytes
 import ./preset { Overtime }
 import ./samples { hockey, soccer }
 
 // A game, and the time that it has reached.
 data Play { game: Game, now: Moment = Moment.epoch() }
 
-fn Play.new(preset: Preset) -> Play { Play { game: Game(Version { number: 1, preset }) } }
+fn Play.new(preset: Preset) -> Play {
+  Play { game: Game(Version { preset_id: "1", number: 1, preset }) }
+}
 
 fn Play.act(edit self, action: Action) { @game = @game.after(action, @now) }
 
 fn Play.save(edit self, preset: Preset, may_cut_short: Bool = false) {
-  @game =
-    @game.with_version(Version { number: @game.latest.number + 1, preset }, @now, may_cut_short)
+  @game = @game.with_version(
+    Version { ..@game.latest, number: @game.latest.number + 1, preset },
+    @now,
+    may_cut_short,
+  )
 }
 
 fn Play.set_clock(edit self, stage: Stage, clock: Duration) {
@@ -270,4 +276,27 @@ test "a game that's called off before its first period has still not started" {
   } else {
     expect play.set_clock(:regulation(1), 1s) fails Refusal.game_over
   }
+}
+
+test "a game that was stored beside its preset's id is read with that id in each of its versions" {
+  (first, edited) =
+    (SavedPreset { number: 1, preset: hockey }, SavedPreset { number: 2, preset: soccer })
+  (at, stage, score) = (Moment.epoch() + 1h, Stage.regulation(1), Score { home: 2, away: 1 })
+  old_period = PeriodV1 { stage, version: first, played: 1m, running_since: at }
+  period = Period { stage, version: Version("hockey", first), played: 1m, running_since: at }
+  (old_end, end) = (EndedV1 { period: old_period, at }, Ended { period, at })
+  (old_phase, phase, is_called_off_unplayed) = each(
+    (PhaseV1.not_started, Phase.not_started, false),
+    (PhaseV1.playing(old_period), Phase.playing(period), false),
+    (PhaseV1.on_break(old_end), Phase.on_break(end), false),
+    (PhaseV1.finished(old_end), Phase.finished(end), false),
+    (PhaseV1.called_off, Phase.called_off, false),
+    (PhaseV1.called_off, Phase.called_off, true),
+  )
+
+  var cell = List<u8>()
+  game = GameV1 { latest: edited, phase: old_phase, score, is_called_off_unplayed }
+  bytes.write_row(SavedGameV1 { preset_id: "hockey", game }, edit cell)
+  expect bytes.read_row<Game>(cell)
+    == Game { latest: Version("hockey", edited), phase, score, is_called_off_unplayed }
 }

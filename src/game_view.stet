@@ -25,10 +25,10 @@ pub data GameView {
 pub GameView is Json { writes_null = true }
 pub PeriodView is Json { writes_null = true }
 
-pub fn GameView.new(id: Str, preset_id: Str, stored: Game, now: Moment) -> GameView {
+pub fn GameView.new(id: Str, stored: Game, now: Moment) -> GameView {
   spec current = stored.at(now)
   claim never panics
-  claim result.id == id and result.preset.id == preset_id and result.as_of == now
+  claim result.id == id and result.as_of == now
   claim result.score == stored.score
   claim match current.phase {
     :not_started => result.status is :not_started
@@ -49,7 +49,7 @@ pub fn GameView.new(id: Str, preset_id: Str, stored: Game, now: Moment) -> GameV
   }
 
   // An edit is shown as pending for just as long as it waits.
-  claim if current.phase is :playing(period) and period.version.number != stored.latest.number {
+  claim if current.phase is :playing(period) and period.version != stored.latest {
     result.pending_preset is some(pending) and is_view_of(pending, stored.latest)
   } else {
     result.pending_preset is none
@@ -83,8 +83,8 @@ pub fn GameView.new(id: Str, preset_id: Str, stored: Game, now: Moment) -> GameV
     score: game.score,
     period: period.map(it => PeriodView(it, now)),
     break_left_ms: game.break_left(now)?.ms(),
-    preset: PresetView(preset_id, period?.version else game.latest),
-    pending_preset: if has_pending_edit(game) { PresetView(preset_id, game.latest) } else { none },
+    preset: PresetView(period?.version else game.latest),
+    pending_preset: if has_pending_edit(game) { PresetView(game.latest) } else { none },
     as_of: now,
   }
 }
@@ -100,7 +100,9 @@ spec fn GameView.shows(self, period: Period, now: Moment) -> Bool {
 }
 
 spec fn is_view_of(shown: PresetView, version: Version) -> Bool {
-  shown.version == version.number and shown.rules == version.preset
+  shown.id == version.preset_id
+    and shown.version == version.number
+    and shown.rules == version.preset
 }
 
 // The break that follows a period. This doesn't call `Preset.break_after`, which it checks.
@@ -121,7 +123,7 @@ fn PeriodView.new(period: Period, now: Moment) -> PeriodView {
 }
 
 fn has_pending_edit(game: Game) -> Bool {
-  game.phase is :playing(period) and period.version.number != game.latest.number
+  game.phase is :playing(period) and period.version != game.latest
 }
 
 fn period_to_show(game: Game) -> Period? {
@@ -149,7 +151,7 @@ pub proof fn edit_spares_the_period(game: Game, saved: Version, now: Moment, lat
   require game.at(now).phase is :playing(_)
 
   spec edited = game.with_version(saved, now, may_cut_short: true)
-  spec (shown, unedited) = (GameView("", "", edited, later), GameView("", "", game, later))
+  spec (shown, unedited) = (GameView("", edited, later), GameView("", game, later))
   claim (edited.at(later).phase is :playing(_)) == (game.at(later).phase is :playing(_))
   claim if game.at(later).phase is :playing(_) {
     shown.status == unedited.status

@@ -184,7 +184,7 @@ fn game_after(game: Game, step: Step, now: Moment, edit jumps: List<(Int, Int)>)
     }
     :wait(_) => return game
     :save(rules, may_cut_short) => {
-      version = Version { number: game.latest.number + 1, preset: rules.preset() }
+      version = Version { ..game.latest, number: game.latest.number + 1, preset: rules.preset() }
       return game.with_version(version, now, may_cut_short) catch _ { game }
     }
   }
@@ -195,18 +195,19 @@ fn game_after(game: Game, step: Step, now: Moment, edit jumps: List<(Int, Int)>)
 
 test "the scoreboard agrees with one that ticks" (first: Rules, steps: List<Step>) {
   var model = Model { saved: first, in_play: first }, now = Moment.epoch()
-  var played = Game(Version { number: 1, preset: first.preset() }), jumps = List<(Int, Int)>()
+  var played = Game(Version { preset_id: "preset", number: 1, preset: first.preset() })
+  var jumps = List<(Int, Int)>()
   for step in steps {
     model.apply(step)
     played = game_after(played, step, now, edit jumps)
     expect jumps == model.jumps
-    model.check(GameView("game", "preset", played, now))
+    model.check(GameView("game", played, now))
 
     :wait(seconds) | :begin_and_wait(seconds) = step else continue
     for _ in 0..seconds {
       model.tick()
       now += 1s
-      model.check(GameView("game", "preset", played, now))
+      model.check(GameView("game", played, now))
     }
   }
 }

@@ -11,7 +11,7 @@ import ./game_rules
 import ./game_view { GameView }
 import ./paging { Page, Wanted }
 import ./preset { Version }
-import ./state { database, SavedGame, State, Venue }
+import ./state { database, State, Venue }
 
 const max_games_per_venue = 10_000
 
@@ -31,24 +31,22 @@ pub fn add_routes(edit router: http.Router<Text>) {
   router.write("POST /venues/:venue/games/:id/call-off", call_off)
 }
 
-pub fn view(id: Str, saved: SavedGame, now: Moment) -> GameView {
-  GameView(id, saved.preset_id, saved.game, now)
-}
-
 // Newest first.
 fn list(caller: SignedIn<Text>, request: Request, venue: Str, wanted: Wanted) -> Page<GameView> {
   (now, accounts) = (Clock.now(), database.members())
   database.read(request, state => {
     viewer = access.viewer_for(state, accounts, caller, venue)
     rows = state.games.all().under(venue).reversed()
-    Page(rows.page(wanted.from, wanted.limit, ((_, id), row) => view(id, viewer.open(row), now)))
+    Page(rows.page(wanted.from, wanted.limit, ((_, id), row) => {
+      GameView(id, viewer.open(row), now)
+    }))
   })
 }
 
 fn show(caller: SignedIn<Text>, request: Request, venue: Str, id: Str) -> GameView {
   (now, accounts) = (Clock.now(), database.members())
   database.read(request, state => {
-    view(id, access.viewer_for(state, accounts, caller, venue).game(state, id), now)
+    GameView(id, access.viewer_for(state, accounts, caller, venue).game(state, id), now)
   })
 }
 
@@ -57,13 +55,13 @@ data NewGame is Json { preset_id: Text }
 fn create(caller: SignedIn<Text>, request: Request, venue: Str, new: NewGame) -> Response {
   database.write(request, caller, (state, tx) => {
     viewer = access.writer_for(state, tx, venue)
-    saved = SavedGame { preset_id: new.preset_id, game: Game(viewer.preset(state, new.preset_id)) }
+    saved = Game(viewer.preset(state, new.preset_id))
     if viewer.current_game(state) is some((previous_id, previous)) {
-      ended = previous.game.at(tx.now)
+      ended = previous.at(tx.now)
       if not ended.is_over() { fail error.conflict(code: "game_not_over") }
 
       // Saving its end keeps it over even if the machine's time is set back.
-      state.games.put((venue, previous_id), Private(venue, SavedGame { ..previous, game: ended }))
+      state.games.put((venue, previous_id), Private(venue, ended))
     }
 
     if state.games.count_under(venue) >= max_games_per_venue {
@@ -73,14 +71,14 @@ fn create(caller: SignedIn<Text>, request: Request, venue: Str, new: NewGame) ->
     id = tx.new_id()
     state.games.insert((venue, id), Private(venue, saved))
     set_current(edit state, viewer, id)
-    Created(view(id, saved, tx.now)).respond()
+    Created(GameView(id, saved, tx.now)).respond()
   })
 }
 
 fn delete(caller: SignedIn<Text>, request: Request, venue: Str, id: Str) -> Response {
   database.write(request, caller, (state, tx) => {
     viewer = access.writer_for(state, tx, venue)
-    if not viewer.game(state, id).game.at(tx.now).is_over() {
+    if not viewer.game(state, id).at(tx.now).is_over() {
       fail error.conflict(code: "game_not_over")
     }
 
@@ -135,31 +133,29 @@ fn call_off(caller: SignedIn<Text>, request: Request, venue: Str, id: Str) -> Re
 pub fn pass_on_edit(
   edit state: State,
   viewer: Viewer,
-  preset_id: Str,
   version: Version,
   now: Moment,
   may_cut_short: Bool,
 ) {
   (id, current) = viewer.current_game(state) else return
-  if current.preset_id != preset_id { return }
-  game = current.game.with_version(version, now, may_cut_short) catch refusal {
+  if current.latest.preset_id != version.preset_id { return }
+  game = current.with_version(version, now, may_cut_short) catch refusal {
     fail conflict_for(refusal)
   }
 
-  save_current(edit state, viewer, id, SavedGame { ..current, game })
+  save_current(edit state, viewer, id, game)
 }
 
 fn act(caller: SignedIn<Text>, request: Request, venue: Str, id: Str, action: Action) -> Response {
   database.write(request, caller, (state, tx) => {
     viewer = access.writer_for(state, tx, venue)
-    before = game_to_change(state, viewer, id)
-    saved = SavedGame { ..before, game: play(before.game, action, tx.now) }
+    saved = play(game_to_change(state, viewer, id), action, tx.now)
     save_current(edit state, viewer, id, saved)
-    http.json_of(200, view(id, saved, tx.now))
+    http.json_of(200, GameView(id, saved, tx.now))
   })
 }
 
-pub fn game_to_change(state: State, viewer: Viewer, id: Str) -> SavedGame {
+pub fn game_to_change(state: State, viewer: Viewer, id: Str) -> Game {
   saved = viewer.game(state, id)
   if viewer.venue(state).current_game != id { fail error.conflict(code: "not_the_current_game") }
   saved
@@ -176,7 +172,7 @@ fn play(game: Game, action: Action, now: Moment) -> Game {
   game.after(action, now) catch refusal { fail conflict_for(refusal) }
 }
 
-pub fn save_current(edit state: State, viewer: Viewer, id: Str, saved: SavedGame) {
+pub fn save_current(edit state: State, viewer: Viewer, id: Str, saved: Game) {
   state.games.put((viewer.venue_id(), id), Private(viewer.venue_id(), saved))
   venue = viewer.venue(state)
   update_board(edit state, viewer, venue)

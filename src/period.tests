@@ -4,7 +4,7 @@ import ./samples { hockey, soccer }
 const noon = Moment.from_seconds(1_800_014_400)
 
 fn begun(preset: Preset, stage: Stage = :regulation(1)) -> Period {
-  Period { stage, version: Version { number: 1, preset } }.started(noon)
+  Period { stage, version: Version { preset_id: "1", number: 1, preset } }.started(noon)
 }
 
 test "a countdown stops at zero" {

@@ -30,10 +30,17 @@ pub fn Preset.break_after(self, period: PeriodCount) -> BreakSeconds? {
 }
 
 // A preset as it was once saved. The first is number 1, and each edit adds one.
-pub data Version { number: Int, preset: Preset }
+pub data SavedPreset { number: Int, preset: Preset }
+
+// A copy that's been taken out of the library, so it says which preset it's of.
+pub data Version { preset_id: Text, number: Int, preset: Preset }
+
+pub fn Version.new(preset_id: Str, saved: SavedPreset) -> Version {
+  Version { preset_id, number: saved.number, preset: saved.preset }
+}
 
 pub data PresetView is Json { id: Text, version: Int, rules: Preset }
 
-pub fn PresetView.new(id: Str, version: Version) -> PresetView {
-  PresetView { id, version: version.number, rules: version.preset }
+pub fn PresetView.new(version: Version) -> PresetView {
+  PresetView { id: version.preset_id, version: version.number, rules: version.preset }
 }

@@ -6,7 +6,7 @@ import server/verbs { Verbs }
 import ./access
 import ./games
 import ./paging { Page, Wanted }
-import ./preset { Preset, PresetView, Version }
+import ./preset { Preset, PresetView, SavedPreset, Version }
 import ./state { database }
 
 const max_presets_per_venue = 1_000
@@ -27,14 +27,16 @@ fn list(caller: SignedIn<Text>, request: Request, venue: Str, wanted: Wanted) ->
   database.read(request, state => {
     viewer = access.viewer_for(state, accounts, caller, venue)
     rows = state.presets.all().under(venue)
-    Page(rows.page(wanted.from, wanted.limit, ((_, id), row) => PresetView(id, viewer.open(row))))
+    Page(rows.page(wanted.from, wanted.limit, ((_, id), row) => {
+      PresetView(Version(id, viewer.open(row)))
+    }))
   })
 }
 
 fn show(caller: SignedIn<Text>, request: Request, venue: Str, id: Str) -> PresetView {
   accounts = database.members()
   database.read(request, state => {
-    PresetView(id, access.viewer_for(state, accounts, caller, venue).preset(state, id))
+    PresetView(access.viewer_for(state, accounts, caller, venue).preset(state, id))
   })
 }
 
@@ -46,9 +48,9 @@ fn create(caller: SignedIn<Text>, request: Request, venue: Str, preset: Preset) 
     }
 
     id = tx.new_id()
-    version = Version { number: 1, preset }
-    state.presets.insert((venue, id), Private(venue, version))
-    Created(PresetView(id, version)).respond()
+    saved = SavedPreset { number: 1, preset }
+    state.presets.insert((venue, id), Private(venue, saved))
+    Created(PresetView(Version(id, saved))).respond()
   })
 }
 
@@ -72,11 +74,12 @@ fn save(
 ) -> Response {
   database.write(request, caller, (state, tx) => {
     viewer = access.writer_for(state, tx, venue)
-    version = Version { number: viewer.preset(state, id).number + 1, preset }
-    state.presets.put((venue, id), Private(venue, version))
+    saved = SavedPreset { number: viewer.preset(state, id).number + 1, preset }
+    state.presets.put((venue, id), Private(venue, saved))
+    version = Version(id, saved)
     may_cut_short = confirmation.cut_game_short is :yes
-    games.pass_on_edit(edit state, viewer, id, version, tx.now, may_cut_short)
-    http.json_of(200, PresetView(id, version))
+    games.pass_on_edit(edit state, viewer, version, tx.now, may_cut_short)
+    http.json_of(200, PresetView(version))
   })
 }
 

@@ -6,7 +6,7 @@ import server/store
 import ./game { ClockJump, Game }
 import ./game_rules
 import ./name { Name }
-import ./preset { Version }
+import ./preset { SavedPreset, Version }
 import ./venue_creators { VenueCreators }
 
 // `board_revision` rises with each saved change to what the venue's displays show.
@@ -19,8 +19,6 @@ pub VenueIndexes is store.Indexes<Text, Private<Venue>> {
     @creator.add(stored.read_for_index(@creator).creator)
   }
 }
-
-pub data SavedGame { preset_id: Text, game: Game }
 
 // `by` is the operator's id.
 pub data ClockCorrection { jump: ClockJump, at: Moment, by: Text }
@@ -40,9 +38,9 @@ pub type State {
   pub operators: store.Table<(Text, Text), Operator, store.InMemory, OperatorIndexes> =
     store.Table(),
   // The latest version of each, by venue and id.
-  pub presets: store.Table<(Text, Text), Private<Version>> = store.Table(),
+  pub presets: store.Table<(Text, Text), Private<SavedPreset>> = store.Table(),
   // By venue and id.
-  pub games: store.Table<(Text, Text), Private<SavedGame>> = store.Table(),
+  pub games: store.Table<(Text, Text), Private<Game>> = store.Table(),
   // By venue, game and place in that game's list, counting from 0.
   pub corrections: store.Table<(Text, Text, Int), Private<ClockCorrection>> = store.Table(),
 }
@@ -102,7 +100,7 @@ pub State is saved_state.Stored {
       listed = open(new_row, reader) else return true
       was = open(before.games.get((id, game_id)), reader) else return false
       saved = open(games.get((id, game_id)), reader) else return false
-      game_rules.makes_jump(was.game, saved.game, listed.jump, tx.now)
+      game_rules.makes_jump(was, saved, listed.jump, tx.now)
     })
 
     kept_true_jumps = tx.keeps_rule("a clock jumps just as its correction says", true_jumps)
@@ -134,7 +132,8 @@ pub State is saved_state.Stored {
       reader = private_rows.read_as(id)
       previous = open(old_row, reader) else return true
       edited = open(new_row, reader) else return true
-      edited.number > previous.number and after.has_passed_on(reader, preset_id, edited, tx.now)
+      edited.number > previous.number
+        and after.has_passed_on(reader, Version(preset_id, edited), tx.now)
     })
 
     kept_edits_arrive =
@@ -154,7 +153,7 @@ pub State is saved_state.Stored {
       reader = private_rows.read_as(id)
       was = open(old_row, reader) else return true
       saved = open(new_row, reader) else return true
-      game_rules.keeps_its_last_rules(was.game, saved.game, tx.now)
+      game_rules.keeps_its_last_rules(was, saved, tx.now)
     })
 
     kept_last_rules = tx.keeps_rule("a game that's over keeps its last rules", last_rules)
@@ -164,7 +163,7 @@ pub State is saved_state.Stored {
       reader = private_rows.read_as(id)
       was = open(old_row, reader) else return true
       saved = open(new_row, reader) else return true
-      game_rules.leaves_no_early_draw(was.game, saved.game)
+      game_rules.leaves_no_early_draw(was, saved)
     })
 
     kept_played_out = tx.keeps_rule("sudden death is drawn only when time runs out", played_out)
@@ -187,7 +186,7 @@ pub State is saved_state.Stored {
       }
 
       previous = before.current_game(reader) else return true
-      previous.game.at(tx.now).is_over()
+      previous.at(tx.now).is_over()
     })
 
     kept_one_game = tx.keeps_rule("a game is over before it's replaced", replaced_when_over)
@@ -219,18 +218,17 @@ fn is_under<T>(venue_id: Str, row: Private<T>?) -> Bool { row is none or row?.ow
 fn open<T: Copy + Owned>(row: Private<T>?, reader: Reader) -> T? { (try row).read(reader) }
 
 // A game is added before its first period, and isn't removed until it's over.
-fn keeps_periods_whole(before: SavedGame?, after: SavedGame?, now: Moment) -> Bool {
-  was = before else return after is none or after?.game.phase == :not_started
-  kept = after else return was.game.at(now).is_over()
-  game_rules.keeps_its_period(was.game, kept.game, now)
-    and game_rules.moves_on_in_order(was.game, kept.game, now)
+fn keeps_periods_whole(before: Game?, after: Game?, now: Moment) -> Bool {
+  was = before else return after is none or after?.phase == :not_started
+  kept = after else return was.at(now).is_over()
+  game_rules.keeps_its_period(was, kept, now) and game_rules.moves_on_in_order(was, kept, now)
 }
 
 fn State.current_game_id(self, reader: Reader) -> Text? {
   (try open(@venues.get(reader.owner), reader)).current_game
 }
 
-fn State.current_game(self, reader: Reader) -> SavedGame? {
+fn State.current_game(self, reader: Reader) -> Game? {
   open(@games.get((reader.owner, try @current_game_id(reader))), reader)
 }
 
@@ -242,19 +240,23 @@ fn State.wakes_displays(self, before: State, reader: Reader) -> Bool {
 }
 
 // A game that's over, or is played by another preset, doesn't get the edit.
-fn State.has_passed_on(self, reader: Reader, preset_id: Str, edited: Version, now: Moment) -> Bool {
+fn State.has_passed_on(self, reader: Reader, edited: Version, now: Moment) -> Bool {
   current = @current_game(reader) else return true
-  current.preset_id != preset_id or current.game.latest == edited or current.game.at(now).is_over()
+  current.latest.preset_id != edited.preset_id
+    or current.latest == edited
+    or current.at(now).is_over()
 }
 
 // A game keeps the rules that it has, or else gets those that the library now has for its preset.
-fn State.is_from_library(self, reader: Reader, before: SavedGame?, saved: SavedGame) -> Bool {
+fn State.is_from_library(self, reader: Reader, before: Game?, saved: Game) -> Bool {
   if before is some(was) {
-    if saved.preset_id != was.preset_id { return false }
-    if game_rules.gets_no_new_rules(was.game, saved.game) { return true }
+    if saved.latest.preset_id != was.latest.preset_id { return false }
+    if game_rules.gets_no_new_rules(was, saved) { return true }
   }
 
-  open(@presets.get((reader.owner, saved.preset_id)), reader) == saved.game.latest
+  preset_id = saved.latest.preset_id
+  in_library = open(@presets.get((reader.owner, preset_id)), reader) else return false
+  saved.latest == Version(preset_id, in_library)
 }
 
 // Once a venue exists, only its operators may change it.

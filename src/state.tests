@@ -11,15 +11,16 @@ fn is_allowed(user_id: Str, make_edit: fn(edit State)) -> Bool {
   var before = State {}
   before.venues.put("rink", venue_row("rink"))
   before.operators.put(("rink", "ann"), operator)
-  before.presets.put(("rink", "1"), Private("rink", first_version))
+  before.presets.put(("rink", "1"), Private("rink", saved_preset))
   var after = copy before, tx = saved_state.fake_tx(user_id, Moment.epoch())
   make_edit(edit after)
   saved_state.run_rules(before, after, edit tx)
   tx.broken_rule is none
 }
 
-const first_version = Version { number: 1, preset: hockey }
-const saved_game = SavedGame { preset_id: "1", game: Game(first_version) }
+const saved_preset = SavedPreset { number: 1, preset: hockey }
+const first_version = Version("1", saved_preset)
+const saved_game = Game(first_version)
 const operator = Operator { added_at: Moment.epoch() }
 
 fn venue_row(owner: Str) -> Private<Venue> { Private(owner, Venue { name: "A", creator: "ann" }) }
@@ -29,7 +30,7 @@ test "a row belongs to the venue that it's filed under" {
   expect not is_allowed("ann", state => state.venues.put("rink", venue_row("gym")))
   expect not is_allowed(
     "ann",
-    state => state.presets.put(("rink", "1"), Private("gym", first_version)),
+    state => state.presets.put(("rink", "1"), Private("gym", saved_preset)),
   )
   expect not is_allowed("ann", state => state.games.put(("rink", "1"), Private("gym", saved_game)))
 }
@@ -39,7 +40,7 @@ test "only a venue's operators can change it" {
   is_operator = user == "ann"
   expect is_allowed(user, state => state.venues.remove("rink")) == is_operator
   expect is_allowed(user, state => state.operators.put(("rink", "bo"), operator)) == is_operator
-  preset = Private("rink", first_version)
+  preset = Private("rink", saved_preset)
   expect is_allowed(user, state => state.presets.put(("rink", "2"), preset)) == is_operator
   game = Private("rink", saved_game)
   expect is_allowed(user, state => state.games.put(("rink", "1"), game)) == is_operator
@@ -66,11 +67,12 @@ fn rink_with(game: Game) -> State {
 }
 
 fn State.put_preset(edit self, version: Version) {
-  @presets.put(("rink", "1"), Private("rink", version))
+  saved = SavedPreset { number: version.number, preset: version.preset }
+  @presets.put(("rink", version.preset_id), Private("rink", saved))
 }
 
 fn State.put_game(edit self, id: Str, game: Game) {
-  @games.put(("rink", id), Private("rink", SavedGame { preset_id: "1", game }))
+  @games.put(("rink", id), Private("rink", game))
 }
 
 fn State.put_board(edit self, current_game: Str?, revision: Int = 2) {
@@ -271,7 +273,7 @@ test "a correction stays as it is until its game is deleted, and no longer" {
     == "only a venue's operators can change it"
 }
 
-const second_version = Version { number: 2, preset: soccer }
+const second_version = Version { preset_id: "1", number: 2, preset: soccer }
 
 fn broken_by_edit(game: Game, in_library: Version, in_game: Version) -> Text {
   broken_by(game, state => {
@@ -288,7 +290,7 @@ test "an edit is a new version, which the current game gets" {
   expect broken_by(game, state => state.put_preset(second_version)) == rule
   expect broken_by_edit(game, second_version, first_version) == rule
 
-  same_number = Version { number: 1, preset: soccer }
+  same_number = Version { ..first_version, preset: soccer }
   expect broken_by_edit(game, same_number, same_number) == rule
   for over in [begun(4, 1h), game.after(:call_off, noon)] {
     expect broken_by(over, state => state.put_preset(second_version)) == ""
@@ -306,13 +308,13 @@ test "a game's rules come only from its preset" {
   expect broken_by_storing(waiting, waiting.after(:call_off, noon)) == ""
   expect broken_by_storing(waiting, game) == rule
 
-  by_another = Private("rink", SavedGame { preset_id: "2", game })
-  expect broken_by(game, state => state.games.put(("rink", "1"), by_another)) == rule
+  by_another = game.with_version(Version { ..first_version, preset_id: "2" }, noon)
+  expect broken_by_storing(game, by_another) == rule
 }
 
 test "a game that's over keeps its last rules" {
   rule = "a game that's over keeps its last rules"
-  edited = Version { number: 2, preset: Preset { ..hockey, name: "Ice hockey" } }
+  edited = Version { ..second_version, preset: Preset { ..hockey, name: "Ice hockey" } }
   called_off = begun(1, 5m).after(:call_off, noon)
   called_off_as_edited = Game(edited).after(:call_off, noon)
   waiting = begun(1, 5m).with_version(edited, noon)

@@ -263,6 +263,19 @@ pub fn Game.with_version(
   }
 }
 
+// The game once it has been switched to another preset, which takes effect just as an edit does.
+// Returns none if that's the preset that it was last given, which changes nothing.
+pub fn Game.switched_to(
+  self,
+  take version: Version,
+  now: Moment,
+  may_cut_short: Bool = false,
+) -> Game? {
+  if @at(now).is_over() { fail Refusal.game_over }
+  if version.preset_id == @latest.preset_id { return none }
+  @with_version(version, now, may_cut_short)
+}
+
 // The score may yet change, so it plays no part in this.
 fn Game.is_cut_short_by(self, edited: Preset) -> Bool {
   stage = match @phase {

@@ -19,6 +19,12 @@ fn Play.save(edit self, preset: Preset, may_cut_short: Bool = false) {
   )
 }
 
+// To version 1 of the preset with this id. The game began by "1".
+fn Play.switch_to(edit self, preset_id: Str, preset: Preset, may_cut_short: Bool = false) {
+  version = Version { preset_id, number: 1, preset }
+  if @game.switched_to(version, @now, may_cut_short) is some(game) { @game = game }
+}
+
 fn Play.set_clock(edit self, stage: Stage, clock: Duration) {
   if @game.with_clock(stage, clock, @now) is some((game, _)) { @game = game }
 }
@@ -276,6 +282,37 @@ test "a game that's called off before its first period has still not started" {
   } else {
     expect play.set_clock(:regulation(1), 1s) fails Refusal.game_over
   }
+}
+
+test "a switch is accepted until the moment that the game finishes" {
+  var play = Play(soccer)
+  play.play_periods(1)
+  play.act(:begin_period)
+  play.wait(25m - 1ms)
+  play.switch_to("2", Preset { ..soccer, name: "Football" })
+  play.wait(1ms)
+  expect play.switch_to(each("1", "2", "3"), hockey) fails Refusal.game_over
+}
+
+test "a switch needs confirming if it leaves nothing to follow, or only an overtime" {
+  var play = Play(hockey)
+  play.play_periods(2)
+  overtime = each(none, hockey.overtime)
+  expect play.switch_to("2", Preset { ..soccer, overtime }) fails Refusal.cuts_game_short
+  play.switch_to("2", Preset { ..soccer, overtime }, may_cut_short: true)
+  expect play.game.is_over() == (overtime is none)
+}
+
+test "sudden death stays sudden death after a switch, even once it's resumed" {
+  var play = Play(hockey)
+  play.play_periods(3)
+  play.act(:begin_period)
+  play.switch_to("2", soccer)
+  play.act(:score(:home, 1))
+  expect play.phase() is :finished(_)
+  play.act(:correct(Score {}))
+  expect play.phase() is :playing(period) and period.version.preset_id == "1"
+  expect play.game.latest.preset_id == "2"
 }
 
 test "a game that was stored beside its preset's id is read with that id in each of its versions" {

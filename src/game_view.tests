@@ -39,10 +39,13 @@ type Step =
   | set_clock(period: Few?, seconds: Reading)  // none is overtime
   | wait(Few)
   | save(Rules, may_cut_short: Bool)
+  | switch_to(preset: Few, Rules, may_cut_short: Bool)
 
 data Model {
   saved: Rules,
   in_play: Rules,
+  given_preset: Few = 1,  // the one whose rules are `saved`
+  preset_in_play: Few = 1,
   status: Status = :not_started,
   period: Int = 0,
   is_overtime: Bool = false,
@@ -76,6 +79,7 @@ fn Model.begin(edit self) {
   @is_overtime = @period >= @saved.periods
   @period += 1
   @in_play = @saved
+  @preset_in_play = @given_preset
   @seconds = 0
   @has_run_out = false
   @status = :running
@@ -146,6 +150,12 @@ fn Model.apply(edit self, step: Step) {
         @saved = rules
       }
     }
+    :switch_to(preset, rules, may_cut_short) => {
+      if @status is :finished or preset == @given_preset { return }
+      if @is_cut_short_by(rules) and not may_cut_short { return }
+      @given_preset = preset
+      @saved = rules
+    }
   }
 
   @finish_if_nothing_follows()
@@ -155,10 +165,12 @@ fn Model.check(self, shown: GameView) {
   expect shown.status == @status and shown.score.home - shown.score.away == @lead
   is_waiting = @status is :not_started | :on_break
   expect shown.preset.rules == if is_waiting { @saved.preset() } else { @in_play.preset() }
+  expect shown.preset.id == "{if is_waiting { @given_preset } else { @preset_in_play }}"
   if not is_waiting { expect shown.period?.clock_ms == @clock() * 1000 }
   if @is_in_period() {
     expect shown.period?.number == if @is_overtime { none } else { some(@period) }
     expect (shown.pending_preset else shown.preset).rules == @saved.preset()
+    expect (shown.pending_preset else shown.preset).id == "{@given_preset}"
   }
 
   break_length = if @period < @saved.periods { @period } else { 4 }
@@ -187,6 +199,10 @@ fn game_after(game: Game, step: Step, now: Moment, edit jumps: List<(Int, Int)>)
       version = Version { ..game.latest, number: game.latest.number + 1, preset: rules.preset() }
       return game.with_version(version, now, may_cut_short) catch _ { game }
     }
+    :switch_to(preset, rules, may_cut_short) => {
+      version = Version { preset_id: "{preset}", number: 1, preset: rules.preset() }
+      return (game.switched_to(version, now, may_cut_short) catch _ { none }) else game
+    }
   }
 
   // A refusal leaves the game as it was, and the comparison notices if the model went on.
@@ -195,7 +211,7 @@ fn game_after(game: Game, step: Step, now: Moment, edit jumps: List<(Int, Int)>)
 
 test "the scoreboard agrees with one that ticks" (first: Rules, steps: List<Step>) {
   var model = Model { saved: first, in_play: first }, now = Moment.epoch()
-  var played = Game(Version { preset_id: "preset", number: 1, preset: first.preset() })
+  var played = Game(Version { preset_id: "1", number: 1, preset: first.preset() })
   var jumps = List<(Int, Int)>()
   for step in steps {
     model.apply(step)

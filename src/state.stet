@@ -146,8 +146,20 @@ pub State is saved_state.Stored {
       after.is_from_library(reader, open(old_row, reader), saved)
     })
 
-    kept_from_library = tx.keeps_rule("a game's rules come only from its preset", from_library)
+    kept_from_library =
+      tx.keeps_rule("a game's rules come only from its venue's library", from_library)
     proved require kept_from_library
+
+    only_switched = games.all_changes(before.games, ((id, _), old_row, new_row) => {
+      reader = private_rows.read_as(id)
+      was = open(old_row, reader) else return true
+      saved = open(new_row, reader) else return true
+      saved.latest.preset_id == was.latest.preset_id
+        or (saved.score == was.score and presets.all_changes(before.presets, (_, _, _) => false))
+    })
+
+    kept_only_switched = tx.keeps_rule("a switch changes no score and no preset", only_switched)
+    proved require kept_only_switched
 
     last_rules = games.all_changes(before.games, ((id, _), old_row, new_row) => {
       reader = private_rows.read_as(id)
@@ -239,7 +251,7 @@ fn State.wakes_displays(self, before: State, reader: Reader) -> Bool {
     and venue.board_revision > was.board_revision
 }
 
-// A game that's over, or is played by another preset, doesn't get the edit.
+// A game that's over, or was last given another preset, doesn't get the edit.
 fn State.has_passed_on(self, reader: Reader, edited: Version, now: Moment) -> Bool {
   current = @current_game(reader) else return true
   current.latest.preset_id != edited.preset_id
@@ -247,13 +259,9 @@ fn State.has_passed_on(self, reader: Reader, edited: Version, now: Moment) -> Bo
     or current.at(now).is_over()
 }
 
-// A game keeps the rules that it has, or else gets those that the library now has for its preset.
+// A game keeps the rules that it has, or else gets a preset just as its venue's library now has it.
 fn State.is_from_library(self, reader: Reader, before: Game?, saved: Game) -> Bool {
-  if before is some(was) {
-    if saved.latest.preset_id != was.latest.preset_id { return false }
-    if game_rules.gets_no_new_rules(was, saved) { return true }
-  }
-
+  if before is some(was) and game_rules.gets_no_new_rules(was, saved) { return true }
   preset_id = saved.latest.preset_id
   in_library = open(@presets.get((reader.owner, preset_id)), reader) else return false
   saved.latest == Version(preset_id, in_library)

@@ -297,19 +297,57 @@ test "an edit is a new version, which the current game gets" {
   }
 }
 
-test "a game's rules come only from its preset" {
-  rule = "a game's rules come only from its preset"
+const from_library = "a game's rules come only from its venue's library"
+
+test "an edit's rules come only from the library" {
   game = begun(1, 5m)
-  expect broken_by_edit(game, first_version, second_version) == rule
-  expect broken_by(game, state => state.put_game("2", Game(second_version))) == rule
+  expect broken_by_edit(game, first_version, second_version) == from_library
+  expect broken_by(game, state => state.put_game("2", Game(second_version))) == from_library
 
   // Only calling the game off drops an edit that's waiting.
   waiting = game.with_version(second_version, noon)
   expect broken_by_storing(waiting, waiting.after(:call_off, noon)) == ""
-  expect broken_by_storing(waiting, game) == rule
+  expect broken_by_storing(waiting, game) == from_library
+}
 
-  by_another = game.with_version(Version { ..first_version, preset_id: "2" }, noon)
-  expect broken_by_storing(game, by_another) == rule
+const other_preset = Version { preset_id: "2", number: 1, preset: soccer }
+
+// Stores `after` in place of `before`, at a rink whose library also has `other_preset`.
+fn broken_by_switch(before: Game, after: Game, also: fn(edit State)) -> Text {
+  var rink = rink_with(before)
+  rink.put_preset(other_preset)
+  broken_in(rink, state => {
+    state.put_game("1", after)
+    state.put_board("1")
+    also(edit state)
+  })
+}
+
+test "a game can be switched only to a preset as its own venue's library has it" {
+  game = each(Game(first_version), begun(1, 5m), begun(1, 25m))
+  switched = game.with_version(other_preset, noon)
+  expect broken_by_switch(game, switched, _ => {}) == ""
+  for bad in [Version { ..other_preset, number: 2 }, Version { ..other_preset, preset: hockey }] {
+    expect broken_by_switch(game, game.with_version(bad, noon), _ => {}) == from_library
+  }
+
+  var before = rink_with(game)
+  before.presets.put(("gym", "2"), Private("gym", SavedPreset { number: 1, preset: soccer }))
+  expect broken_in(before, state => state.put_game("1", switched)) == from_library
+}
+
+test "a switch changes no score and no preset" {
+  rule = "a switch changes no score and no preset"
+  game = begun(1, 5m)
+  switched = game.with_version(other_preset, noon)
+  expect broken_by_switch(game, switched.after(:score(:home, 1), noon), _ => {}) == rule
+  expect broken_by_switch(game, switched, state => state.put_preset(second_version)) == rule
+  expect broken_by_switch(game, switched, state => state.presets.remove(("rink", "1"))) == rule
+}
+
+test "a switch can't reach the period in progress, even if the presets' rules are the same" {
+  twin = Version { ..first_version, preset_id: "2" }
+  expect broken_by_switch(begun(1, 5m), begun(1, 5m, twin), _ => {}) == in_order
 }
 
 test "a game that's over keeps its last rules" {

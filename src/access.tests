@@ -32,13 +32,15 @@ test "no outsider can tell what has happened at a venue, even from a refusal or 
     })
 
     // two_worlds doesn't find these requests by itself.
+    choice = json.object().put("preset_id", added.text_at("id")).finish()
     for outsider in outsiders {
       _ = outsider.put("{rink.game}/score", `{"home":1,"away":1}`)
       _ = outsider.put("{rink.game}/clock", `{"period":1,"clock_ms":1000}`)
+      _ = outsider.put("{rink.game}/preset", choice)
       _ = outsider.get("{rink.game}/clock-corrections")
       _ = outsider.delete(rink.game)
       for button in ["stop-clock", "start-clock"] { _ = outsider.post("{rink.game}/{button}", "") }
-      _ = outsider.post("{gym}/games", json.object().put("preset_id", added.text_at("id")).finish())
+      _ = outsider.post("{gym}/games", choice)
     }
   })
 }

@@ -22,6 +22,7 @@ import ./mailing
 import ./operators
 import ./presets
 import ./state { database }
+import ./switch
 import ./venue_creators
 import ./venues
 
@@ -40,6 +41,7 @@ fn add_routes(edit router: http.Router<Text>, mail_sender: smtp.Address) {
   presets.add_routes(edit router)
   games.add_routes(edit router)
   clock.add_routes(edit router)
+  switch.add_routes(edit router)
   displays.add_routes(edit router)
   board.add_routes(edit router)
   mailing.add_senders(edit router, mail_sender)

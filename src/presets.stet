@@ -55,14 +55,16 @@ fn create(caller: SignedIn<Text>, request: Request, venue: Str, preset: Preset) 
 }
 
 // A Bool in a query would also accept words such as "yes" and "1".
-type Answer = yes | no
+pub type Answer = yes | no
 
-Answer is http.Query {
+pub Answer is http.Query {
   yes as "true"
   no as "false"
 }
 
-data Confirmation is http.Query { cut_game_short: Answer = :no }
+pub data Confirmation is http.Query { cut_game_short: Answer = :no }
+
+pub fn Confirmation.may_cut_short(self) -> Bool { @cut_game_short is :yes }
 
 fn save(
   caller: SignedIn<Text>,
@@ -77,8 +79,7 @@ fn save(
     saved = SavedPreset { number: viewer.preset(state, id).number + 1, preset }
     state.presets.put((venue, id), Private(venue, saved))
     version = Version(id, saved)
-    may_cut_short = confirmation.cut_game_short is :yes
-    games.pass_on_edit(edit state, viewer, version, tx.now, may_cut_short)
+    games.pass_on_edit(edit state, viewer, version, tx.now, confirmation.may_cut_short())
     http.json_of(200, PresetView(version))
   })
 }

@@ -1,0 +1,186 @@
+import json
+import time
+import server/scenarios { OpenStream, Reply, kill, move_clock, start }
+import ./preset { Preset }
+import ./samples { hockey }
+import ./scenes {
+  Rink, add_game, add_preset, add_venue, open_rink, save_preset, sign_up, with_server,
+}
+
+with scenarios
+
+const senior: Preset = Preset { ..hockey, name: "Senior hockey", break_seconds: [600, 600] }
+
+const junior: Preset = Preset {
+  name: "Junior hockey",
+  periods: 3,
+  period_seconds: 900,
+  direction: :up,
+  break_seconds: [300, 300],
+}
+
+// A rink with a new game by Senior, and the ids of Senior and Junior.
+fn rink_with_both() -> (Rink, Text, Text) {
+  rink = open_rink(senior)
+  (rink, rink.preset_id, add_preset(rink.ann, rink.venue, junior))
+}
+
+fn body(preset_id: Str) -> Text { json.object().put("preset_id", preset_id).finish() }
+
+fn switch_to(rink: Rink, preset_id: Str, query: Str = "") -> Reply {
+  rink.ann.put("{rink.game}/preset{query}", body(preset_id))
+}
+
+fn save(rink: Rink, preset_id: Str, preset: Preset) {
+  expect save_preset(rink.ann, rink.venue, preset_id, preset).status() == 200
+}
+
+fn set_clock(rink: Rink, period: Int, clock_ms: Int) -> Reply {
+  sent = json.object().put("period", period).put("clock_ms", clock_ms).finish()
+  rink.ann.put("{rink.game}/clock", sent)
+}
+
+fn shows(game: Reply, preset_id: Str, version: Int, length_ms: Int) -> Bool {
+  game.text_at("preset.id") == preset_id
+    and game.int_at("preset.version") == version
+    and game.int_at("period.length_ms") == length_ms
+}
+
+fn is_refused(reply: Reply, code: Str) -> Bool {
+  reply.status() == 409 and reply.text_at("error") == code
+}
+
+fn as_of(reply: Reply) -> Moment {
+  time.parse(reply.text_at("as_of")) else panic("as_of isn't a time")
+}
+
+fn is_told(live: OpenStream) -> Bool { live.next(200ms).contains("changed") }
+
+fn listen(rink: Rink) -> OpenStream {
+  live = rink.add_display().stream("/board/events")
+  expect is_told(live)
+  live
+}
+
+test "a switch before the first period takes effect at once, and displays are told" {
+  with_server(() => {
+    (rink, _, junior_id) = rink_with_both()
+    library = rink.ann.get("{rink.venue}/presets").body
+    live = listen(rink)
+    switched = switch_to(rink, junior_id)
+    expect switched.status() == 200 and "{rink.venue}/games/{switched.text_at("id")}" == rink.game
+    expect switched.text_at("status") == "not_started" and shows(switched, junior_id, 1, 900_000)
+    expect switched.int_at("period.clock_ms") == 0 and is_told(live)
+
+    board = rink.add_display().get("/board")
+    for field in ["id", "status", "period", "preset", "pending_preset"] {
+      expect board.json_at("game.{field}") == switched.json_at(field)
+    }
+
+    expect rink.ann.get("{rink.venue}/presets").body == library
+  })
+}
+
+test "a game that's switched in a break keeps its score, its periods and its corrections" {
+  with_server(() => {
+    (rink, _, junior_id) = rink_with_both()
+    save(rink, junior_id, Preset { ..junior, name: "Under 14s" })
+    _ = rink.press("begin-period")
+    _ = rink.correct(2, 1)
+    ended = set_clock(rink, 1, 0)
+    move_clock(100s)
+
+    switched = switch_to(rink, junior_id)
+    expect switched.text_at("status") == "on_break" and switched.int_at("period.number") == 2
+    expect switched.json_at("score") == `{"home":2,"away":1}`
+    expect shows(switched, junior_id, 2, 900_000)
+
+    // A scene's calls take a few simulated milliseconds each, so this is just under 200 seconds.
+    expect switched.int_at("break_left_ms") == (300s - (as_of(switched) - as_of(ended))).ms()
+    expect rink.ann.get("{rink.game}/clock-corrections").int_at("items.size") == 1
+
+    for number in [2, 3] {
+      expect rink.press("begin-period").int_at("period.number") == number
+      if number == 3 { _ = rink.score("away") }
+      move_clock(899s)
+      expect rink.look().text_at("status") == "running"
+      move_clock(1s)
+    }
+
+    result = rink.look()
+    expect result.text_at("status") == "finished"
+    expect result.json_at("score") == `{"home":2,"away":2}`
+  })
+}
+
+test "edits of the new preset reach the game, and those of the old one don't" {
+  with_server(() => {
+    (rink, senior_id, junior_id) = rink_with_both()
+    rink.play_periods(1)
+    _ = switch_to(rink, junior_id)
+    save(rink, senior_id, Preset { ..senior, period_seconds: 600 })
+    expect shows(rink.look(), junior_id, 1, 900_000)
+    save(rink, junior_id, Preset { ..junior, period_seconds: 840 })
+    expect shows(rink.look(), junior_id, 2, 840_000)
+    expect rink.ann.delete("{rink.venue}/presets/{junior_id}").status() == 204
+    expect shows(rink.press("begin-period"), junior_id, 2, 840_000)
+    expect switch_to(rink, junior_id).status() == 404
+  })
+}
+
+test "naming the same preset changes nothing, and switching back gets its latest version" {
+  with_server(() => {
+    (rink, senior_id, junior_id) = rink_with_both()
+    live = listen(rink)
+    expect shows(switch_to(rink, senior_id), senior_id, 1, 1_200_000)
+    expect live.read_for(2s).is_empty()
+
+    _ = switch_to(rink, junior_id)
+    save(rink, senior_id, Preset { ..senior, period_seconds: 600 })
+    expect shows(switch_to(rink, senior_id), senior_id, 2, 600_000)
+    kill()
+    start([])
+    expect shows(rink.look(), senior_id, 2, 600_000)
+  })
+}
+
+test "only a venue's operators can switch its game, and only to a preset in its library" {
+  with_server(() => {
+    (rink, senior_id, junior_id) = rink_with_both()
+    path = "{rink.game}/preset"
+    for bad in ["\{}", `{"preset_id":null}`, `{"preset_id":1}`] {
+      expect rink.ann.put(path, bad).status() == 400
+    }
+
+    deleted = add_preset(rink.ann, rink.venue, junior)
+    _ = rink.ann.delete("{rink.venue}/presets/{deleted}")
+    elsewhere = add_preset(rink.ann, add_venue(rink.ann, "Pool"), junior)
+    for id in [deleted, elsewhere] { expect switch_to(rink, id).status() == 404 }
+
+    bo = sign_up("bo")
+    _ = add_venue(bo, "Gym")
+    expect rink.add_display().put(path, body(junior_id)).status() == 401
+    expect bo.put(path, body(junior_id)).status() == 404
+    expect shows(rink.look(), senior_id, 1, 1_200_000)
+  })
+}
+
+test "a game that's over or replaced can't be switched" {
+  with_server(() => {
+    (rink, senior_id, junior_id) = rink_with_both()
+    named = each(junior_id, senior_id)
+    rink.play_periods(1)
+    _ = rink.score("home")
+    rink.play_periods(2)
+    expect is_refused(switch_to(rink, named), "game_over")
+
+    second = Rink { ..rink, game: add_game(rink.ann, rink.venue, senior_id) }
+    _ = second.press("call-off")
+    expect is_refused(switch_to(second, named), "game_over")
+    expect is_refused(switch_to(rink, named), "not_the_current_game")
+    for over in [rink, second] {
+      expect switch_to(over, "no-such-preset").status() == 404
+      expect over.look().text_at("preset.id") == senior_id
+    }
+  })
+}

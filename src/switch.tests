@@ -1,4 +1,5 @@
 import json
+import tasks
 import time
 import server/scenarios { OpenStream, Reply, kill, move_clock, start }
 import ./preset { Preset }
@@ -182,5 +183,145 @@ test "a game that's over or replaced can't be switched" {
       expect switch_to(over, "no-such-preset").status() == 404
       expect over.look().text_at("preset.id") == senior_id
     }
+  })
+}
+
+test "a switch during a period waits for the break, even through a restart" {
+  with_server(() => {
+    (rink, senior_id, junior_id) = rink_with_both()
+    _ = rink.press("begin-period")
+    move_clock(1000s)
+    stopped = rink.press("stop-clock")
+    switched = switch_to(rink, junior_id)
+    for field in ["status", "period", "preset"] {
+      expect switched.json_at(field) == stopped.json_at(field)
+    }
+
+    expect switched.text_at("pending_preset.id") == junior_id
+    save(rink, junior_id, Preset { ..junior, period_seconds: 840 })
+
+    // This would cut the game short if it still reached it.
+    save(rink, senior_id, Preset { ..senior, periods: 1, break_seconds: [] })
+    kill()
+    start([])
+    expect shows(rink.look(), senior_id, 1, 1_200_000)
+    expect rink.look().int_at("pending_preset.rules.period_seconds") == 840
+
+    at_break = set_clock(rink, 1, 0)
+    expect shows(at_break, junior_id, 2, 840_000) and at_break.int_at("break_left_ms") == 300_000
+  })
+}
+
+test "switching back within the period leaves nothing waiting, unless its preset was edited" {
+  with_server(() => {
+    (rink, senior_id, junior_id) = rink_with_both()
+    _ = rink.press("begin-period")
+    _ = switch_to(rink, junior_id)
+    expect switch_to(rink, senior_id).json_at("pending_preset") == "null"
+
+    _ = switch_to(rink, junior_id)
+    save(rink, senior_id, Preset { ..senior, period_seconds: 600 })
+    back = switch_to(rink, senior_id)
+    expect shows(back, senior_id, 1, 1_200_000)
+    expect back.text_at("pending_preset.id") == senior_id
+    expect back.int_at("pending_preset.version") == 2
+  })
+}
+
+test "a game that's called off, or finishes, before a switch takes effect shows its old preset" {
+  with_server(() => {
+    (rink, senior_id, junior_id) = rink_with_both()
+    rink.play_periods(3)
+    began = rink.press("begin-period")
+    expect switch_to(rink, junior_id).status() == 200
+    over = each(rink.press("call-off"), rink.score("home"))
+    expect over.text_at("preset.id") == senior_id and over.json_at("pending_preset") == "null"
+    expect rink.look().json_at("preset") == began.json_at("preset")
+  })
+}
+
+test "a period that's reopened after a switch has the preset that it began with" {
+  with_server(() => {
+    (rink, senior_id, junior_id) = rink_with_both()
+    rink.play_periods(1)
+    _ = switch_to(rink, junior_id)
+    reopened = set_clock(rink, 1, 1_000_000)
+    expect shows(reopened, senior_id, 1, 1_200_000)
+    expect reopened.int_at("period.clock_ms") == 1_000_000
+    expect reopened.text_at("pending_preset.id") == junior_id
+    expect shows(set_clock(rink, 1, 0), junior_id, 1, 900_000)
+  })
+}
+
+test "naming a reopened game's own preset doesn't fetch an edit that it missed" {
+  with_server(() => {
+    (rink, senior_id, _) = rink_with_both()
+    rink.play_periods(3)
+    _ = rink.score("home")
+    save(rink, senior_id, junior)
+    _ = set_clock(rink, 3, 4000)
+    same = switch_to(rink, senior_id)
+    expect shows(same, senior_id, 1, 1_200_000) and same.json_at("pending_preset") == "null"
+  })
+}
+
+test "a switch that would end the game changes nothing until it's confirmed" {
+  with_server(() => {
+    (rink, senior_id, _) = rink_with_both()
+    short_id = add_preset(rink.ann, rink.venue, Preset { ..junior, periods: 1, break_seconds: [] })
+    _ = rink.press("begin-period")
+    _ = set_clock(rink, 1, 0)
+    live = listen(rink)
+    for query in ["", "?cut_game_short=false"] {
+      expect is_refused(switch_to(rink, short_id, query), "cuts_game_short")
+    }
+
+    expect switch_to(rink, short_id, "?cut_game_short=yes").status() == 400
+    expect shows(rink.look(), senior_id, 1, 1_200_000) and live.read_for(2s).is_empty()
+
+    finished = switch_to(rink, short_id, "?cut_game_short=true")
+    expect finished.text_at("status") == "finished" and shows(finished, senior_id, 1, 1_200_000)
+  })
+}
+
+test "in the last period, a switch that takes away the overtime needs confirming" {
+  with_server(() => {
+    (rink, _, junior_id) = rink_with_both()
+    rink.play_periods(2)
+    _ = rink.press("begin-period")
+    expect is_refused(switch_to(rink, junior_id), "cuts_game_short")
+    expect switch_to(rink, junior_id, "?cut_game_short=true").text_at("status") == "running"
+    move_clock(20m)
+    expect rink.look().text_at("status") == "finished"
+  })
+}
+
+test "when a switch, an edit and a period's start arrive together, none of them is lost" {
+  with_server(() => {
+    (rink, _, junior_id) = rink_with_both()
+    (began, _, _) = simulate(only: [], () => {
+      tasks.all(
+        () => rink.press("begin-period"),
+        () => switch_to(rink, junior_id),
+        () => save(rink, junior_id, Preset { ..junior, period_seconds: 840 }),
+      )
+    })
+
+    expect rink.look().json_at("preset") == began.json_at("preset")
+    move_clock(1h)
+    expect shows(rink.look(), junior_id, 2, 840_000)
+  })
+}
+
+test "whatever fails during a switch, the game has one preset or the other, and keeps its score" {
+  with_server(() => {
+    (rink, senior_id, junior_id) = rink_with_both()
+    rink.play_periods(1)
+    _ = rink.correct(2, 1)
+    reply = simulate(() => switch_to(rink, junior_id))
+    shown = rink.look()
+    expect shown.json_at("score") == `{"home":2,"away":1}`
+    expect shows(shown, junior_id, 1, 900_000)
+      or (reply.end is not :status(200) and shows(shown, senior_id, 1, 1_200_000))
   })
 }

@@ -113,7 +113,7 @@ try:
     ann = join_and_recover_password()
     venue = "/venues/" + call(ann, "POST", "/venues", {"name": "Rink"}, 201)["id"]
     keys = [display["key"] for display in fill(ann, f"{venue}/displays", {"name": "Wall"}, 100)]
-    preset_id = fill(ann, f"{venue}/presets", LARGEST, 1_000)[0]["id"]
+    preset_id, *other_ids = [made["id"] for made in fill(ann, f"{venue}/presets", LARGEST, 1_000)]
     game = play_games(ann, venue, preset_id, 10_000)
     call(ann, "POST", f"{game}/begin-period")
 
@@ -137,6 +137,11 @@ try:
         call(ann, "PUT", f"{game}/clock", {"period": 1, "clock_ms": DAY * 1000 - taken})
     refusal = call(ann, "PUT", f"{game}/clock", {"period": 1, "clock_ms": 1}, 409)
     assert refusal["error"] == "too_many_corrections"
+
+    # It's switched to every other preset, and back to the one that was edited.
+    for chosen in other_ids + [preset_id]:
+        shown = call(ann, "PUT", f"{game}/preset", {"preset_id": chosen})
+        assert shown["preset"]["id"] == preset_id and shown["pending_preset"]["id"] == chosen
 
     # It's all really on the disk.
     server.kill()

@@ -265,15 +265,56 @@ pub fn Game.with_version(
 
 // The game once it has been switched to another preset, which takes effect just as an edit does.
 // Returns none if that's the preset that it was last given, which changes nothing.
-pub fn Game.switched_to(
-  self,
-  take version: Version,
-  now: Moment,
-  may_cut_short: Bool = false,
-) -> Game? {
+pub fn Game.switched_to(self, version: Version, now: Moment, may_cut_short: Bool = false) -> Game? {
+  spec before = @at(now)
+  spec is_another = version.preset_id != @latest.preset_id
+  claim never panics
+
+  // It's refused for the first of these reasons that applies, and for no other.
+  claim if before.is_over() {
+    fails Refusal.game_over
+  } else if is_another
+      and not may_cut_short
+      and before.period_reached() is some(reached)
+      and cuts_short(reached, @latest.preset, version.preset) {
+    fails Refusal.cuts_game_short
+  } else {
+    succeeds and (result is not none) == is_another
+  }
+
+  // It's the same game, with its score and the period that it's in or has just played.
+  claim if succeeds and result is some(game) {
+    game.latest == version
+      and game.score == @score
+      and if before.phase is :on_break(last) {
+        game.is_rightly_decided()
+          and (game.phase == :on_break(last) or game.phase == :finished(last))
+      } else {
+        game.phase == before.phase
+      }
+  }
+
+  // Unless it's confirmed, no switch ends a game, at once or when the period runs out.
+  claim if succeeds and result is some(game) and not may_cut_short {
+    every later: Moment {
+      if game.at(later).is_over() { before.at(later).is_over() }
+    }
+  }
+
   if @at(now).is_over() { fail Refusal.game_over }
   if version.preset_id == @latest.preset_id { return none }
   @with_version(version, now, may_cut_short)
+}
+
+// A wrong switch can be undone, if it didn't finish the game and nothing else has been done.
+pub proof fn mistaken_switch_costs_nothing(game: Game, mistake: Version, now: Moment) {
+  claim if game.tried_switching(mistake, now) is some(switched) and not switched.is_over() {
+    switched.tried_switching(game.latest, now) == game.at(now)
+  }
+}
+
+spec fn Game.tried_switching(self, version: Version, now: Moment) -> Game? {
+  @switched_to(version, now, may_cut_short: true) catch _ { none }
 }
 
 // The score may yet change, so it plays no part in this.

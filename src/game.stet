@@ -306,10 +306,17 @@ pub fn Game.switched_to(self, version: Version, now: Moment, may_cut_short: Bool
   @with_version(version, now, may_cut_short)
 }
 
-// A wrong switch can be undone, if it didn't finish the game and nothing else has been done.
-pub proof fn mistaken_switch_costs_nothing(game: Game, mistake: Version, now: Moment) {
-  claim if game.tried_switching(mistake, now) is some(switched) and not switched.is_over() {
-    switched.tried_switching(game.latest, now) == game.at(now)
+// A wrong switch can be undone, however much later, until the game finishes or something else is
+// done.
+pub proof fn mistaken_switch_costs_nothing(
+  game: Game,
+  mistake: Version,
+  now: Moment,
+  later: Moment,
+) {
+  claim if game.tried_switching(mistake, now) is some(switched)
+      and not switched.at(later).is_over() {
+    switched.tried_switching(game.latest, later) == game.at(now).at(later)
   }
 }
 

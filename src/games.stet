@@ -183,7 +183,12 @@ pub fn save_current(edit state: State, viewer: Viewer, id: Str, saved: Game) {
 }
 
 fn set_current(edit state: State, viewer: Viewer, current_game: Str?) {
-  update_board(edit state, viewer, Venue { ..viewer.venue(state), current_game })
+  venue = viewer.venue(state)
+  spec revision = venue.board_revision
+  update_board(edit state, viewer, Venue { ..venue, current_game })
+
+  // `State.rules` needs to know that displays are woken.
+  prove viewer.venue(state).board_revision > revision
 }
 
 // This wakes the venue's displays.

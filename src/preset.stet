@@ -36,6 +36,11 @@ pub data SavedPreset { number: Int, preset: Preset }
 pub data Version { preset_id: Text, number: Int, preset: Preset }
 
 pub fn Version.new(preset_id: Str, saved: SavedPreset) -> Version {
+  // The store's rules call this too, so they wouldn't notice a slip here.
+  claim result.preset_id == preset_id
+    and result.number == saved.number
+    and result.preset == saved.preset
+
   Version { preset_id, number: saved.number, preset: saved.preset }
 }
 

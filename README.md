@@ -22,6 +22,9 @@ changes. An edit that's saved during a period takes effect at the next break.
 create a venue can fill the server, or leave the venue on someone else's list. The setting doesn't
 remove venues that already exist, so set it from the start.
 
+Back up `DATA` before you upgrade. A new version opens an older one's data, but the older one may
+not open it again afterward.
+
 Replace each word in capitals with the value from an earlier reply. CODE is in the mail.
 
     url=127.0.0.1:8080
@@ -45,6 +48,10 @@ period reopens, stopped at 12 seconds, and that works even if the game had finis
     curl $url/venues/VENUE/games/GAME/start-clock -H "$ann" -X POST
     curl $url/venues/VENUE/games/GAME/clock-corrections -H "$ann"
 
+If the game was made with the wrong preset, switch it to the right one.
+
+    curl $url/venues/VENUE/games/GAME/preset -H "$ann" -X PUT --json '{"preset_id": "OTHER"}'
+
 ## Routes
 
 | Route | Body | |
@@ -66,6 +73,7 @@ the board, the presets and the games, but not a game's clock corrections.
 | `GET /board/events` | | Server-sent events. Fetch the board again at each `changed` |
 | `GET`, `POST /presets` and `GET`, `PUT`, `DELETE /presets/:id` | A preset, as above | `direction` is `up` or `down`, there's one break between each two periods, and `overtime` is optional. A `PUT` that would cut the current game short needs `?cut_game_short=true` |
 | `GET`, `POST /games` and `GET`, `DELETE /games/:id` | `preset_id` | A new game becomes the current one |
+| `PUT /games/:id/preset` | `preset_id` | Switches the game to the latest version of that preset. One that would cut it short needs `?cut_game_short=true` |
 | `POST /games/:id/begin-period` | | Begins the next period or overtime, with its clock running |
 | `POST /games/:id/stop-clock`, `/start-clock`, `/call-off` | | |
 | `POST /games/:id/points` | `side` (`home` or `away`), `points` (1 if left out) | Adds to the score |
@@ -81,14 +89,21 @@ points. The repeat gets the first reply, with the clock as it was then, or else 
 
 A game's `status` is `not_started`, `running`, `stopped`, `on_break`, `finished` or `called_off`.
 Its `period` and `preset` are those being played, or else the next, or the last once it has
-finished. One that's called off has no `period`, and keeps the `preset` that it had. An edit that's
-waiting for the break is its `pending_preset`. `period.clock_ms` and `break_left_ms` are as of the
-reply. A display ticks them on by itself, while the game is `running` or `on_break`, and stops at
-zero or at `period.length_ms`.
+finished. One that's called off has no `period`, and keeps the `preset` that it had. An edit or a
+switch that's waiting for the break is its `pending_preset`. `period.clock_ms` and `break_left_ms`
+are as of the reply. A display ticks them on by itself, while the game is `running` or `on_break`,
+and stops at zero or at `period.length_ms`.
 
 An edit gets 409 `cuts_game_short`, and saves nothing, if it would take away all the regulation
 periods that a game under way has still to begin, or its overtime when only that is left. Send it
 again with `?cut_game_short=true` if that's what you meant.
+
+A switch keeps the game's id, score, periods played and clock corrections. Like an edit, it takes
+effect at once before the game or in a break, and otherwise waits for the break. A break then has
+the new preset's length, counted from when the period ended. From the switch on, edits of the new
+preset reach the game, and those of the old one don't. Naming the preset that the game was last
+given changes nothing. A preset that isn't in the venue's library gets 404, and otherwise a switch
+gets 409 for the first of `not_the_current_game`, `game_over` and `cuts_game_short` that applies.
 
 Setting the clock never changes the score. `clock_ms` is read by the length and direction that the
 period began with, so its end is 0 counting down, or its length counting up.
@@ -121,6 +136,13 @@ Proved of how a game is played and shown, for every preset, game and time:
   edit makes a game finish, either at once or, if the score stands, when the period runs out. It's
   only tested that the confirmation is the one in the request, and that a refused edit stays out of
   the library.
+- A switch gives the game the new preset, and keeps its score and the period that it's in or has
+  just played. The period in progress is shown with its own preset, and the new one as pending. A
+  game refuses a switch just if it's over, or the switch would cut it short and isn't confirmed. No
+  unconfirmed switch makes a game finish. Naming the preset that it was last given changes nothing.
+  That the preset and the confirmation are those in the request is only tested.
+- Switching back, confirmed, undoes a wrong switch, if the game hasn't finished and nothing else has
+  been done.
 - Regulation has as many periods as the preset says. Overtime follows if the preset has one and the
   score is level, and never otherwise. A game that's waiting for a period can always begin it.
 - Points go to the side that scored, a correction sets the score, and no other action or edit moves
@@ -133,13 +155,15 @@ Proved of how a game is played and shown, for every preset, game and time:
   from the length that the preset gives it, and rests at zero.
 
 Proved of what every route saves, including any that's added later, and checked again at each save:
-- No period mixes two versions. A period keeps its version, even if it's corrected or reopened, and
-  periods begin in order, each with the latest version that its game was given.
+- No period mixes two presets or two versions. A period keeps its version, even if it's corrected or
+  reopened, and periods begin in order, each with the latest version that its game was given.
 - A clock jumps only in a change that adds that jump to the end of the game's list, with the true
   period, values, time and operator. Nothing else is listed. A list is never rewritten, and is
   deleted with its game and no sooner.
-- Saving an edit of a preset gives it to the current game, if that's played by it and isn't over.
-  A game's rules come from nowhere else.
+- Saving an edit of a preset gives it to the current game, if that was last given that preset and
+  isn't over. No other preset's edit reaches it.
+- A game only gets new rules from its own venue's library, as that has them at the time.
+- A switch changes no score, and no preset in any library.
 - A game that has finished or been called off gets no new rules. Calling it off during a period
   leaves it with that period's, even if an edit was waiting.
 - No change turns a sudden-death overtime into a draw with time left on its clock. Only a listed
@@ -165,5 +189,6 @@ Where the proofs stop:
 
 Also only tested: joining, password reset, that a display's key changes nothing, who may make and
 revoke keys, who is named as registering each, how clock corrections are shown and paged, that live
-events arrive, the limits, and that saves survive crashes, repeats and requests that arrive
-together. Mail is tested with a simulated relay, and not a real one.
+events arrive, the limits, that games saved by an older version are read as they were, and that
+saves survive crashes, repeats and requests that arrive together. Mail is tested with a simulated
+relay, and not a real one.

@@ -120,37 +120,36 @@ back, correct the score first.
 
 ## What's proved, and what's tested
 
-Proved of how a game is played and shown, for every preset, game and time:
-- The clock that's sent is between zero and the length that the preset beside it gives the period.
-  It keeps real time while it runs and stands still while it's stopped, and no action but setting it
-  winds it on or back. A period ends when its time runs out, and sooner only by sudden death, being
-  set to its end or being called off.
+Proved of how the current game is played and shown, for every preset and time:
+- The clock stays between zero and the period's length, as the preset that's shown gives it. It
+  keeps real time while it runs, stands still while it's stopped, and jumps only when it's set. A
+  period ends when its time runs out, and sooner only by sudden death, being set to its end or being
+  called off.
 - Setting the clock does what the table above says, to exactly that value. The period keeps its
-  version, and the game keeps its score and any edit that had reached it. A game refuses just for
-  the four reasons from `not_started` to `clock_out_of_range`, in that order.
+  version, and the game keeps its score and any edit that had reached it. While the game's list of
+  corrections has room, it's refused only for the reasons above, in that order.
 - A period that's set to its end by mistake can be put back, however much later, if nothing else has
-  been done. The game is then just as if the clock had been stopped instead.
+  been done and that list has room. The game is then just as if the clock had been stopped instead.
 - An edit that's saved during a period doesn't change its clock, its rules or when it ends, and is
   shown as pending. One that's saved after the game is over doesn't change the game.
-- A game refuses an edit just if it would cut the game short and isn't confirmed. No unconfirmed
-  edit makes a game finish, either at once or, if the score stands, when the period runs out. It's
-  only tested that the confirmation is the one in the request, and that a refused edit stays out of
-  the library.
 - A switch gives the game the new preset, and keeps its score and the period that it's in or has
-  just played. The period in progress is shown with its own preset, and the new one as pending. A
-  game refuses a switch just if it's over, or the switch would cut it short and isn't confirmed. No
-  unconfirmed switch makes a game finish. Naming the preset that it was last given changes nothing.
-  That the preset and the confirmation are those in the request is only tested.
+  just played. The period in progress is shown with its own preset, and the new one as pending.
+  Naming the preset that the game was last given changes nothing.
+- A game refuses an edit or a switch that would cut it short, unless that's confirmed, and refuses
+  any switch once it's over. It accepts the rest.
+- No unconfirmed edit or switch ends a game, at once or when the period in progress runs out with
+  the same score. It can still take away later periods, or the overtime that would follow them.
 - Switching back, confirmed, undoes a wrong switch, if the game hasn't finished and nothing else has
-  been done.
+  been done. That needs the library to have the old preset just as the game had it. If it has been
+  deleted, there's no switching back, and if it has a newer version, the game gets that.
 - Regulation has as many periods as the preset says. Overtime follows if the preset has one and the
   score is level, and never otherwise. A game that's waiting for a period can always begin it.
 - Points go to the side that scored, a correction sets the score, and no other action or edit moves
   it. A sudden-death overtime ends at the first score with that side ahead, and is never in play
   while a side is ahead.
-- If a score ended sudden death early, a correction to a level score resumes it, and nothing else
-  does while a side is ahead. It's then stopped, with the version that it began with and exactly the
-  time that it had left. No score correction reopens one that ran out.
+- If a score ended sudden death early, only a correction to a level score resumes it. It's then
+  stopped, with the version that it began with and exactly the time that it had left. No score
+  correction reopens one that ran out.
 - The score, status and period that are sent are the game's own. A break counts down in real time
   from the length that the preset gives it, and rests at zero.
 
@@ -169,7 +168,7 @@ Proved of what every route saves, including any that's added later, and checked 
 - No change turns a sudden-death overtime into a draw with time left on its clock. Only a listed
   correction reopens one that ran out.
 - A game isn't replaced or deleted until it's over, and only the current one can be changed.
-- Each change to the current game raises the revision that its displays wait on.
+- Each saved change to the current game is marked as news for its displays.
 - Only a venue's operators can change it, its presets, its games or their lists of corrections.
 - No venue is created unless its creator passes the check against `VENUE_CREATORS`. Reading that
   setting, and matching its addresses to accounts, are only tested.
@@ -182,8 +181,9 @@ Where the proofs stop:
 - They take the machine's time as given. If that's set forward, a running clock jumps on, and its
   period may end. If it's set back, the clock goes back as far as where it was last started, and
   waits there. A period or a game that ran out with nothing saved since is then on again.
-- The rules on saving don't see the request or the reply. It's only tested that each route does the
-  action that it's named for, with what was sent, and shows that game as of the present time.
+- They don't see the request or the reply. It's only tested that each route does what it's named
+  for, with the values, preset and confirmation that were sent, and shows that game as of the
+  present time. That a refused edit stays out of the library is also only tested.
 - It's only tested that an outsider can't learn who a venue's operators are, which displays it has,
   or how many presets and games. What the time that a reply takes gives away isn't tested.
 

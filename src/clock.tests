@@ -4,7 +4,7 @@ import server/scenarios { Reply, kill, move_clock, start }
 import ./preset { Overtime, Preset }
 import ./samples
 import ./scenes {
-  Rink, add_game, add_operator, add_venue, open_rink, post_game, sign_up, with_server,
+  Rink, add_game, add_operator, add_venue, is_refused, open_rink, post_game, sign_up, with_server,
 }
 
 with scenarios
@@ -24,10 +24,6 @@ fn set_overtime(rink: Rink, clock_ms: Int) -> Reply {
 }
 
 fn listed(rink: Rink) -> Reply { rink.ann.get("{rink.game}/clock-corrections") }
-
-fn is_refused(reply: Reply, code: Str) -> Bool {
-  reply.status() == 409 and reply.text_at("error") == code
-}
 
 fn shows(game: Reply, status: Str, clock_ms: Int) -> Bool {
   game.text_at("status") == status and game.int_at("period.clock_ms") == clock_ms

@@ -4,8 +4,8 @@ import server/scenarios { kill, move_clock, start }
 import ./preset { Overtime, Preset }
 import ./samples { hockey, soccer }
 import ./scenes {
-  Rink, add_game, add_preset, as_display, log_in, save_preset, open_rink, post_game,
-  register_display, sign_up, with_server,
+  Rink, add_game, add_operator, add_preset, as_display, is_refused, log_in, save_preset, open_rink,
+  post_game, register_display, sign_up, with_server,
 }
 
 with scenarios
@@ -134,9 +134,7 @@ const one_period: Preset = Preset { ..hockey, periods: 1, break_seconds: [] }
 const two_periods: Preset = Preset { ..hockey, periods: 2, break_seconds: [600] }
 const no_overtime: Preset = Preset { ..hockey, overtime: none }
 
-fn is_cutting_short(reply: scenarios.Reply) -> Bool {
-  reply.status() == 409 and reply.text_at("error") == "cuts_game_short"
-}
+fn is_cutting_short(reply: scenarios.Reply) -> Bool { is_refused(reply, "cuts_game_short") }
 
 test "an edit that would end the game changes nothing until it's confirmed" {
   with_server(() => {
@@ -418,5 +416,93 @@ test "points that are sent twice with one key count once, even at once or after 
     _ = simulate(() => tasks.map_index(2, _ => goal.send()))
     expect goal.send().int_at("score.home") == 1
     expect rink.look().int_at("score.home") == 1
+  })
+}
+
+fn correct_from(rink: Rink, seen: Score, to: Score) -> scenarios.Reply {
+  body = json.object()
+    .put("home", to.home)
+    .put("away", to.away)
+    .object("from", json.object().put("home", seen.home).put("away", seen.away))
+  rink.ann.put("{rink.game}/score", body.finish())
+}
+
+// Period 1 is on, it's 2-0, and Bob is an operator too.
+fn rink_with_bob() -> (Rink, scenarios.TestClient) {
+  (rink, bob) = (open_rink(hockey), sign_up("bob"))
+  _ = add_operator(rink.ann, rink.venue, "bob")
+  _ = rink.press("begin-period")
+  _ = rink.correct(2, 0)
+  (rink, bob)
+}
+
+test "a correction from a score that has since moved changes nothing" {
+  with_server(() => {
+    (rink, bob) = rink_with_bob()
+    expect bob.post("{rink.game}/points", `{"side":"away"}`).status() == 200
+    live = rink.add_display().stream("/board/events")
+    expect live.next(200ms).contains("changed")
+    expect is_refused(correct_from(rink, Score { home: 2 }, Score { home: 1 }), "score_changed")
+    expect rink.look().json_at("score") == `{"home":2,"away":1}` and live.read_for(2s).is_empty()
+
+    corrected = correct_from(rink, Score { home: 2, away: 1 }, Score { home: 1, away: 1 })
+    expect corrected.status() == 200 and corrected.json_at("score") == `{"home":1,"away":1}`
+    expect rink.correct(5, 5).status() == 200
+    for bad in [
+      `{"home":5}`,
+      `{"away":5}`,
+      `{}`,
+      `null`,
+      `"5-5"`,
+      `{"home":5,"away":null}`,
+      `{"home":5,"away":-1}`,
+      `{"home":5,"away":1000001}`,
+    ] {
+      expect rink.ann.put("{rink.game}/score", `{"home":0,"away":0,"from":` + bad + "}").status()
+        == 400
+    }
+
+    expect rink.look().json_at("score") == `{"home":5,"away":5}`
+  })
+}
+
+test "a finished game's score is checked too, but a correction's other refusals come first" {
+  with_server(() => {
+    rink = open_rink(hockey)
+    wrong = Score { home: 9, away: 9 }
+    expect is_refused(correct_from(rink, wrong, Score {}), "not_started")
+    rink.play_periods(3)
+    _ = rink.press("begin-period")
+    _ = rink.score("home")
+    expect is_refused(correct_from(rink, Score { away: 1 }, Score {}), "score_changed")
+    shown = rink.look()
+    expect shown.text_at("status") == "finished" and shown.json_at("score") == `{"home":1,"away":0}`
+
+    resumed = correct_from(rink, Score { home: 1 }, Score {})
+    expect resumed.status() == 200 and resumed.text_at("status") == "stopped"
+    _ = rink.press("call-off")
+    expect is_refused(correct_from(rink, wrong, Score {}), "game_over")
+    _ = add_game(rink.ann, rink.venue, rink.preset_id)
+    expect is_refused(correct_from(rink, wrong, Score {}), "not_the_current_game")
+  })
+}
+
+test "a point that arrives together with a correction from the old score isn't lost" {
+  with_server(() => {
+    (rink, bob) = rink_with_bob()
+    (corrected, scored) = simulate(only: [], () => {
+      tasks.all(
+        () => correct_from(rink, Score { home: 2 }, Score { home: 1 }),
+        () => bob.post("{rink.game}/points", `{"side":"away"}`),
+      )
+    })
+
+    expect scored.status() == 200
+    if corrected.status() == 200 {
+      expect rink.look().json_at("score") == `{"home":1,"away":1}`
+    } else {
+      expect is_refused(corrected, "score_changed")
+      expect rink.look().json_at("score") == `{"home":2,"away":1}`
+    }
   })
 }

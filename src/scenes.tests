@@ -9,6 +9,10 @@ pub fn with_server(scene: fn()) {
   scenarios.run(main.main, settings: settings, scene)
 }
 
+pub fn is_refused(reply: Reply, code: Str) -> Bool {
+  reply.status() == 409 and reply.text_at("error") == code
+}
+
 pub fn address_of(name: Str) -> Text { "{name}@example.com" }
 
 pub fn try_joining(name: Str, code: Str) -> Reply {

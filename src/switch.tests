@@ -5,7 +5,7 @@ import server/scenarios { OpenStream, Reply, kill, move_clock, start }
 import ./preset { Preset }
 import ./samples { hockey }
 import ./scenes {
-  Rink, add_game, add_preset, add_venue, open_rink, save_preset, sign_up, with_server,
+  Rink, add_game, add_preset, add_venue, is_refused, open_rink, save_preset, sign_up, with_server,
 }
 
 with scenarios
@@ -45,10 +45,6 @@ fn shows(game: Reply, preset_id: Str, version: Int, length_ms: Int) -> Bool {
   game.text_at("preset.id") == preset_id
     and game.int_at("preset.version") == version
     and game.int_at("period.length_ms") == length_ms
-}
-
-fn is_refused(reply: Reply, code: Str) -> Bool {
-  reply.status() == 409 and reply.text_at("error") == code
 }
 
 fn as_of(reply: Reply) -> Moment {

@@ -29,7 +29,7 @@ pub type Action =
   | stop_clock
   | start_clock
   | score(Side, PointsScored)
-  | correct(Score)
+  | correct(to: Score, from: Score?)  // `from` is the score that the operator was looking at
   | call_off
 
 pub type Refusal =
@@ -38,6 +38,7 @@ pub type Refusal =
   | no_period_in_progress
   | game_over
   | score_too_high
+  | score_changed
   | cuts_game_short
   | wrong_period
   | clock_out_of_range
@@ -389,7 +390,7 @@ pub fn Game.after(self, action: Action, now: Moment) -> Game {
         }
       }
       :stop_clock => every later: Moment { period.elapsed(later) == period.elapsed(now) }
-      :score(_, _) | :correct(_) | :call_off => result.phase == before.phase
+      :score(_, _) | :correct(_, _) | :call_off => result.phase == before.phase
         or (before.phase is :finished(_) and period.running_since is none)
     }
   }
@@ -426,7 +427,9 @@ pub fn Game.after(self, action: Action, now: Moment) -> Game {
   }
 
   // A score during a break decides again whether there's more to play, and the break runs on.
-  claim if succeeds and before.phase is :on_break(last) and action is :score(_, _) | :correct(_) {
+  claim if succeeds
+      and before.phase is :on_break(last)
+      and action is :score(_, _) | :correct(_, _) {
     result.is_rightly_decided()
       and (result.phase == :on_break(last) or result.phase == :finished(last))
   }
@@ -434,7 +437,7 @@ pub fn Game.after(self, action: Action, now: Moment) -> Game {
   // A finished game goes on only if a correction shows that it's owed its overtime, or the rest of
   // one that sudden death ended.
   claim if succeeds and before.phase is :finished(last) {
-    action is :correct(score)
+    action is :correct(score, _)
       and result.phase
         == if is_owed_overtime(last, @latest.preset, score) {
           :on_break(last)
@@ -460,20 +463,34 @@ pub fn Game.after(self, action: Action, now: Moment) -> Game {
         result.score.home == @score.home + points and result.score.away == @score.away
       :score(:away, points) =>
         result.score.away == @score.away + points and result.score.home == @score.home
-      :correct(score) => result.score == score
+      :correct(score, _) => result.score == score
       :begin_period | :stop_clock | :start_clock | :call_off => result.score == @score
     }
   }
 
-  // Points are accepted from the first period until the game is over, up to the limit. So is a
-  // correction, and also once the game has finished.
+  // A correction that names the score it started from never replaces any other score.
+  claim if succeeds and action is :correct(_, some(from)) { @score == from }
+
+  // Points are accepted from the first period until the game is over, up to the limit.
   claim if action is :score(side, points) {
     succeeds
       == (before.phase is :playing(_) | :on_break(_)
         and points + (if side is :home { @score.home } else { @score.away }) <= 1_000_000)
   }
 
-  claim if action is :correct(_) { succeeds == (before.phase is not :not_started | :called_off) }
+  // So is a correction, and also once the game has finished. It's refused for the first of these
+  // reasons that applies, and for no other.
+  claim if action is :correct(_, from) {
+    if before.phase is :not_started {
+      fails Refusal.not_started
+    } else if before.phase is :called_off {
+      fails Refusal.game_over
+    } else if from is some(seen) and (seen.home != @score.home or seen.away != @score.away) {
+      fails Refusal.score_changed
+    } else {
+      succeeds
+    }
+  }
 
   // In sudden death the first score is counted, and ends the game with its side ahead.
   claim if before.phase is :playing(period)
@@ -502,7 +519,7 @@ pub fn Game.after(self, action: Action, now: Moment) -> Game {
   }
 
   game = @at(now)
-  if game.phase is :finished(last) and action is :correct(score) {
+  if game.phase is :finished(last) and action is :correct(score, _) {
     return game.with_final_score(last, score)
   }
 
@@ -515,7 +532,7 @@ pub fn Game.after(self, action: Action, now: Moment) -> Game {
     :stop_clock => Game { ..game, phase: :playing(game.period_in_progress().stopped(now)) }
     :start_clock => Game { ..game, phase: :playing(game.period_in_progress().started(now)) }
     :score(side, points) => game.with_score(game.score.plus(side, points), now)
-    :correct(score) => game.with_score(score, now)
+    :correct(score, _) => game.with_score(score, now)
     :call_off => Game {
       ..game,
       latest: game.version_in_force(),
@@ -534,10 +551,10 @@ pub proof fn disallowed_score_costs_nothing(
   later: Moment,
 ) {
   require game.at(now).phase is :playing(period) and period.is_sudden_death()
-  require mistake is :score(_, _) | :correct(_)
+  require mistake is :score(_, _) | :correct(_, _)
 
   claim if game.tried(mistake, now) is some(won) and won.is_over() {
-    won.tried(:correct(game.score), later) == game.tried(:stop_clock, now)
+    won.tried(:correct(game.score, none), later) == game.tried(:stop_clock, now)
   }
 }
 

@@ -167,12 +167,12 @@ test "a correction can end a sudden death, and one to any level score resumes it
   var play = Play(hockey)
   play.play_periods(3)
   play.act(:begin_period)
-  play.act(:correct(Score { home: 2, away: 2 }))
+  play.act(:correct(Score { home: 2, away: 2 }, none))
   expect play.phase() is :playing(_)
-  play.act(:correct(Score { home: 3, away: 2 }))
+  play.act(:correct(Score { home: 3, away: 2 }, none))
   expect play.phase() is :finished(_)
   level = each(0, 2, 3)
-  play.act(:correct(Score { home: level, away: level }))
+  play.act(:correct(Score { home: level, away: level }, none))
   expect play.phase() is :playing(period) and period.clock(play.now + 1h) == 5m
 }
 
@@ -184,14 +184,14 @@ test "sudden death resumes with what it had left, even a millisecond, and can do
     play.wait(played)
     play.act(:score(:home, 1))
     play.wait(each(0s, -1h, 24h * 365))
-    play.act(:correct(Score {}))
+    play.act(:correct(Score {}, none))
     play.wait(1h)
     expect play.phase() is :playing(period) and period.clock(play.now) == left
     play.act(:start_clock)
   }
 
   play.wait(1ms)
-  play.act(:correct(Score {}))
+  play.act(:correct(Score {}, none))
   expect play.phase() is :finished(_)
 }
 
@@ -200,7 +200,7 @@ test "a sudden death that was called off isn't resumed" {
   play.play_periods(3)
   play.act(:begin_period)
   play.act(:call_off)
-  expect play.act(:correct(Score {})) fails Refusal.game_over
+  expect play.act(:correct(Score {}, none)) fails Refusal.game_over
 }
 
 test "a correction is judged by the game's own rules, and not by an edit saved after it finished" {
@@ -209,7 +209,7 @@ test "a correction is judged by the game's own rules, and not by an edit saved a
   play.act(:score(:home, 1))
   play.play_periods(1)
   play.save(each(Preset { ..hockey, periods: 4, break_seconds: [1, 1, 1] }, soccer))
-  play.act(:correct(Score { home: 1, away: 1 }))
+  play.act(:correct(Score { home: 1, away: 1 }, none))
   expect play.game.next_period()?.stage == :overtime
 }
 
@@ -217,7 +217,7 @@ test "a draw isn't restarted by an edit that adds overtime, even once its score 
   var play = Play(soccer)
   play.play_periods(2)
   play.save(Preset { ..soccer, overtime: hockey.overtime })
-  play.act(:correct(Score { home: 1, away: 1 }))
+  play.act(:correct(Score { home: 1, away: 1 }, none))
   expect play.phase() is :finished(_)
 }
 
@@ -248,7 +248,7 @@ test "a side that's ahead after overtime stops its clock being set only in sudde
   var play =
     Play(Preset { ..hockey, overtime: Overtime { seconds: 300, break_seconds: 0, sudden_death } })
   play.play_periods(4)
-  play.act(:correct(Score { away: 1 }))
+  play.act(:correct(Score { away: 1 }, none))
   if sudden_death {
     expect play.set_clock(
       each(Stage.overtime, :regulation(3)),
@@ -310,7 +310,7 @@ test "sudden death stays sudden death after a switch, even once it's resumed" {
   play.switch_to("2", soccer)
   play.act(:score(:home, 1))
   expect play.phase() is :finished(_)
-  play.act(:correct(Score {}))
+  play.act(:correct(Score {}, none))
   expect play.phase() is :playing(period) and period.version.preset_id == "1"
   expect play.game.latest.preset_id == "2"
 }

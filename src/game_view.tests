@@ -184,9 +184,9 @@ fn game_after(game: Game, step: Step, now: Moment, edit jumps: List<(Int, Int)>)
     :stop => :stop_clock
     :start => :start_clock
     :goal(side) => :score(side, 1)
-    :correct(none) => :correct(Score {})
-    :correct(some(:home)) => :correct(Score { home: 1 })
-    :correct(some(:away)) => :correct(Score { away: 1 })
+    :correct(none) => :correct(Score {}, none)
+    :correct(some(:home)) => :correct(Score { home: 1 }, none)
+    :correct(some(:away)) => :correct(Score { away: 1 }, none)
     :set_clock(period, seconds) => {
       stage: Stage = if period is some(number) { :regulation(number) } else { :overtime }
       outcome = game.with_clock(stage, seconds * 1s, now) catch _ { none }

@@ -122,7 +122,13 @@ fn correct_score(
   id: Str,
   corrected: Corrected,
 ) -> Response {
-  act(caller, request, venue, id, :correct(Score { home: corrected.home, away: corrected.away }))
+  act(
+    caller,
+    request,
+    venue,
+    id,
+    :correct(Score { home: corrected.home, away: corrected.away }, none),
+  )
 }
 
 fn call_off(caller: SignedIn<Text>, request: Request, venue: Str, id: Str) -> Response {
@@ -204,6 +210,7 @@ pub fn conflict_for(refusal: Refusal) -> error.Error {
     :no_period_in_progress => error.conflict(code: "no_period_in_progress")
     :game_over => error.conflict(code: "game_over")
     :score_too_high => error.conflict(code: "score_too_high")
+    :score_changed => error.conflict(code: "score_changed")
     :cuts_game_short => error.conflict(code: "cuts_game_short")
     :wrong_period => error.conflict(code: "wrong_period")
     :clock_out_of_range => error.conflict(code: "clock_out_of_range")

@@ -139,7 +139,7 @@ test "sudden death can be cut short, but only by a side that's ahead" {
 test "sudden death resumes only as it was left, and only if it had time left" {
   game = begun(4, 2m)
   won = game.after(:score(:away, 1), noon - 1m)
-  resumed = won.after(:correct(Score {}), noon)
+  resumed = won.after(:correct(Score {}, none), noon)
   expect broken_by_storing(won, resumed) == ""
   for bad in [resumed.after(:start_clock, noon), game.after(:stop_clock, noon), begun(4, 0s)] {
     expect broken_by_storing(won, bad) == in_order
@@ -154,7 +154,7 @@ test "sudden death is drawn only when time runs out" {
   expect broken_by_storing(won, drawn) == "sudden death is drawn only when time runs out"
 
   // Such a draw in older data can still be saved as it is, or resumed.
-  expect broken_by_storing(drawn, each(drawn, drawn.after(:correct(Score {}), noon))) == ""
+  expect broken_by_storing(drawn, each(drawn, drawn.after(:correct(Score {}, none), noon))) == ""
 }
 
 test "between periods, only the next one can begin" {
@@ -382,7 +382,7 @@ test "a game is over before it's replaced" {
 test "only the current game can be changed" {
   rule = "only the current game can be changed"
   replaced = begun(4, 1h)
-  corrected = replaced.after(:correct(Score { home: 1 }), noon)
+  corrected = replaced.after(:correct(Score { home: 1 }, none), noon)
   var before = rink_with(Game(first_version))
   before.put_game("0", replaced)
   expect broken_in(before, state => state.put_game("0", corrected)) == rule

@@ -30,6 +30,7 @@
     clock stays between zero and its length.
 14. A switch never changes the score, or any preset in the library.
 15. A game is only ever played by presets from its own venue's library.
+16. A correction that names the score it started from never replaces any other score.
 
 ## Other rules
 - Presets belong to a venue, and its operators share them. They all have the same rights.
@@ -62,6 +63,8 @@
 - Points can be added during a break, for a score on the horn. Once the game has finished only a
   correction of the score or the clock is accepted. A score that leaves regulation level gives the
   game its overtime.
+- A correction gets `score_changed` only if nothing else refuses it. Its `from` is compared with the
+  score as it stands, so one that has moved and come back passes. A null `from` gets 400.
 - If sudden death ended an overtime before its time ran out, a correction to any level score resumes
   it, however much later. It's `stopped`, with the version that it began with. An edit that was
   pending before the score is pending again, and one saved while it was finished never reaches it.

@@ -41,6 +41,13 @@ Replace each word in capitals with the value from an earlier reply. CODE is in t
     curl $url/board -H 'Authorization: Bearer KEY'
     curl $url/board/events -H 'Authorization: Bearer KEY' -N
 
+To take back a goal, correct the score. **Send `from`,** the score that you were looking at. If
+another operator has changed it meanwhile, you then get 409 `score_changed`, and their point isn't
+lost. A correction without `from` replaces whatever the score is.
+
+    curl $url/venues/VENUE/games/GAME/score -H "$ann" -X PUT \
+      --json '{"home": 1, "away": 0, "from": {"home": 2, "away": 0}}'
+
 If the horn has gone for period 1 and the referee says to put 12 seconds back, set its clock. The
 period reopens, stopped at 12 seconds, and that works even if the game had finished.
 
@@ -77,7 +84,7 @@ the board, the presets and the games, but not a game's clock corrections.
 | `POST /games/:id/begin-period` | | Begins the next period or overtime, with its clock running |
 | `POST /games/:id/stop-clock`, `/start-clock`, `/call-off` | | |
 | `POST /games/:id/points` | `side` (`home` or `away`), `points` (1 if left out) | Adds to the score |
-| `PUT /games/:id/score` | `home`, `away` | Corrects the score. A level one resumes an overtime that sudden death ended early |
+| `PUT /games/:id/score` | `home`, `away`, and optionally `from`, with its own `home` and `away` | Corrects the score, unless it isn't `from`. A level one resumes an overtime that sudden death ended early |
 | `PUT /games/:id/clock` | `period` (its number, or `"overtime"`), `clock_ms` | Sets what the clock shows, for the period that began last |
 | `GET /games/:id/clock-corrections` | | Oldest first, each with `period`, `from_ms`, `to_ms`, `at` and `by_name`, the operator's address |
 | `GET`, `POST /displays` and `DELETE /displays/:id` | `name`, and `password` if the login is over ten minutes old | Replies with the display's `key`, just this once. `registered_by` and `registered_by_name` are the id and address of whoever registered it |
@@ -147,6 +154,8 @@ Proved of how the current game is played and shown, for every preset and time:
 - Points go to the side that scored, a correction sets the score, and no other action or edit moves
   it. A sudden-death overtime ends at the first score with that side ahead, and is never in play
   while a side is ahead.
+- A correction that names the score it started from never replaces any other score. It's refused
+  only before the game, once it's called off, or else because the score isn't that one.
 - If a score ended sudden death early, only a correction to a level score resumes it. It's then
   stopped, with the version that it began with and exactly the time that it had left. No score
   correction reopens one that ran out.

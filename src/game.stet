@@ -519,6 +519,10 @@ pub fn Game.after(self, action: Action, now: Moment) -> Game {
   }
 
   game = @at(now)
+  if action is :correct(_, some(from)) and game.phase is not :not_started | :called_off {
+    if from != game.score { fail Refusal.score_changed }
+  }
+
   if game.phase is :finished(last) and action is :correct(score, _) {
     return game.with_final_score(last, score)
   }

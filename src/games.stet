@@ -113,7 +113,13 @@ fn add_points(
   act(caller, request, venue, id, :score(scored.side, scored.points))
 }
 
-data Corrected is Json { home: Points, away: Points }
+// Unlike a Score, this has no defaults, so a side that's left out is refused.
+data SeenScore { home: Points, away: Points }
+
+data Corrected { home: Points, away: Points, from: SeenScore? }
+
+// A null `from` is refused, so that a client's slip doesn't turn the check off.
+Corrected is Json { null_is_none = false }
 
 fn correct_score(
   caller: SignedIn<Text>,
@@ -122,13 +128,9 @@ fn correct_score(
   id: Str,
   corrected: Corrected,
 ) -> Response {
-  act(
-    caller,
-    request,
-    venue,
-    id,
-    :correct(Score { home: corrected.home, away: corrected.away }, none),
-  )
+  to = Score { home: corrected.home, away: corrected.away }
+  from = corrected.from.map(seen => Score { home: seen.home, away: seen.away })
+  act(caller, request, venue, id, :correct(to, from))
 }
 
 fn call_off(caller: SignedIn<Text>, request: Request, venue: Str, id: Str) -> Response {

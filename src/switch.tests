@@ -20,6 +20,14 @@ const junior: Preset = Preset {
   break_seconds: [300, 300],
 }
 
+const halves: Preset = Preset {
+  name: "Halves",
+  periods: 2,
+  period_seconds: 1200,
+  direction: :down,
+  break_seconds: [600],
+}
+
 // A rink with a new game by Senior, and the ids of Senior and Junior.
 fn rink_with_both() -> (Rink, Text, Text) {
   rink = open_rink(senior)
@@ -289,6 +297,44 @@ test "in the last period, a switch that takes away the overtime needs confirming
     expect switch_to(rink, junior_id, "?cut_game_short=true").text_at("status") == "running"
     move_clock(20m)
     expect rink.look().text_at("status") == "finished"
+  })
+}
+
+test "a switch or an edit that takes away a later period or the overtime needs confirming" {
+  with_server(() => {
+    (rink, senior_id, junior_id) = rink_with_both()
+    halves_id = add_preset(rink.ann, rink.venue, halves)
+    rink.play_periods(1)
+    for id in [halves_id, junior_id] { expect is_refused(switch_to(rink, id), "cuts_game_short") }
+    two_periods = Preset { ..senior, periods: 2, break_seconds: [600] }
+    expect is_refused(rink.try_saving(two_periods), "cuts_game_short")
+    expect rink.ann.get("{rink.venue}/presets/{senior_id}").int_at("version") == 1
+    expect shows(rink.look(), senior_id, 1, 1_200_000)
+
+    switched = switch_to(rink, halves_id, "?cut_game_short=true")
+    expect switched.text_at("status") == "on_break" and switched.int_at("period.number") == 2
+    expect shows(switched, halves_id, 1, 1_200_000)
+    expect shows(switch_to(rink, senior_id), senior_id, 1, 1_200_000)
+  })
+}
+
+test "cutting a game short is judged by its newest rules, from its first period until overtime" {
+  with_server(() => {
+    (rink, senior_id, _) = rink_with_both()
+    halves_id = add_preset(rink.ann, rink.venue, halves)
+    for id in [halves_id, senior_id] { expect shows(switch_to(rink, id), id, 1, 1_200_000) }
+
+    _ = rink.press("begin-period")
+    four_periods = Preset { ..senior, periods: 4, break_seconds: [600, 600, 600] }
+    rink.save(four_periods)
+    expect rink.look().int_at("pending_preset.rules.periods") == 4
+    expect is_refused(rink.try_saving(senior), "cuts_game_short")
+    rink.save(Preset { ..four_periods, period_seconds: 600 })
+
+    move_clock(1h)
+    rink.play_periods(3)
+    expect rink.press("begin-period").json_at("period.is_overtime") == "true"
+    expect switch_to(rink, halves_id).status() == 200
   })
 }
 

@@ -106,12 +106,25 @@ spec fn Game.period_reached(self) -> Int? {
   }
 }
 
-// An edit takes away all the periods that were still to begin, or the overtime if only that was
-// left.
+// An edit leaves fewer regulation periods still to begin, or takes away the overtime.
 spec fn cuts_short(reached: Int, was: Preset, edited: Preset) -> Bool {
-  loses_overtime = was.overtime is not none and edited.overtime is none
-  edited.periods <= reached < was.periods
-    or (max(was.periods, edited.periods) <= reached and loses_overtime)
+  max(edited.periods - reached, 0) < max(was.periods - reached, 0)
+    or (was.overtime is not none and edited.overtime is none)
+}
+
+// Whichever period ends from here on, and whatever the score is then, this game goes on if `was`
+// would have. It has each regulation period that `was` had to come, and its overtime.
+spec fn Game.has_all_to_come_of(self, was: Game) -> Bool {
+  reached = was.period_reached() else return true
+  (had, has) = (was.latest.preset, @latest.preset)
+  every last: Ended, score: Score {
+    if last.period.stage is :regulation(number) and number >= reached {
+      (has_periods_left(last, has) or not has_periods_left(last, had))
+        and (not is_owed_overtime(last, had, score)
+          or is_owed_overtime(last, has, score)
+          or (has_periods_left(last, has) and has.overtime is not none))
+    }
+  }
 }
 
 // A game is on a break if there's more to play, and has finished if there isn't.
@@ -231,7 +244,10 @@ pub fn Game.with_version(
       and before.period_reached() is some(reached)
       and cuts_short(reached, @latest.preset, version.preset))
 
-  // So without that, no edit ends a game, at once or when the period runs out.
+  // So without that, a game under way never loses a period or its overtime.
+  claim if succeeds and not may_cut_short { result.has_all_to_come_of(before) }
+
+  // Nor does an edit end it, at once or when the period runs out.
   claim if succeeds and not may_cut_short {
     every later: Moment {
       if result.at(later).is_over() { before.at(later).is_over() }
@@ -295,7 +311,12 @@ pub fn Game.switched_to(self, version: Version, now: Moment, may_cut_short: Bool
       }
   }
 
-  // Unless it's confirmed, no switch ends a game, at once or when the period runs out.
+  // Unless it's confirmed, a game under way never loses a period or its overtime.
+  claim if succeeds and result is some(game) and not may_cut_short {
+    game.has_all_to_come_of(before)
+  }
+
+  // Nor does such a switch end it, at once or when the period runs out.
   claim if succeeds and result is some(game) and not may_cut_short {
     every later: Moment {
       if game.at(later).is_over() { before.at(later).is_over() }

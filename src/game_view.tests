@@ -128,9 +128,9 @@ fn Model.correct(edit self, lead: Int) {
 
 fn Model.is_cut_short_by(self, rules: Rules) -> Bool {
   if @status is :not_started or @is_overtime { return false }
-  (was_to_begin, would_begin) = (@period < @saved.periods, @period < rules.periods)
+  loses_a_period = [1, 2, 3].any(it => @period < it <= @saved.periods and it > rules.periods)
   removes_overtime = @saved.extra is not :no_overtime and rules.extra is :no_overtime
-  (was_to_begin and not would_begin) or (not was_to_begin and not would_begin and removes_overtime)
+  loses_a_period or removes_overtime
 }
 
 fn Model.apply(edit self, step: Step) {

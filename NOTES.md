@@ -1,12 +1,7 @@
 # Notes
 
 ## Open questions about the spec
-- **Should a switch of preset that cuts the game short need confirming?** Its ticket lists no such
-  refusal. But picking the wrong preset could then end a game for good, which rule 11 is there to
-  prevent. So it gets 409 `cuts_game_short` without `?cut_game_short=true`, just as an edit does.
-- **What does a switch do during a period?** Its ticket has no such case. By rule 1 it's accepted
-  and waits for the break, as `pending_preset`. So the period in progress keeps the wrong preset's
-  length, and the table can set its clock to make up for that.
+None.
 
 ## What must always hold
 1. An edit or a switch of preset never changes the period in progress, and no period mixes two
@@ -24,7 +19,8 @@
    rewritten.
 9. Points go to the side that scored them, and only a correction otherwise changes the score.
 10. A game that has finished or been called off keeps the rules that it ended with.
-11. An edit or a switch never cuts a game short unless the operator has confirmed it.
+11. A game under way never loses a period or its overtime to an edit or a switch, unless the
+    operator has confirmed it.
 12. Where `VENUE_CREATORS` is set, only those accounts can create a venue.
 13. A period that's corrected or reopened keeps the preset and version that it began with, and its
     clock stays between zero and its length.
@@ -49,11 +45,12 @@
   have been played, regulation is over, and the game finishes unless it's level and has overtime.
 - An edit of the current game's preset needs confirming if it cuts the game short. That's judged
   from when the game begins until it's over or its overtime has begun, against its newest rules,
-  counting an edit that's waiting. Whatever the score, an edit cuts it short if no regulation period
-  would be left to begin, and either one was before, or the edit removes the overtime.
+  counting an edit that's waiting. Whatever the score, an edit cuts it short if it leaves fewer
+  regulation periods still to begin, or removes the overtime, even while adding a period.
 - Of two edits to a preset, the later replaces the earlier. Deleting a preset doesn't affect a game.
 - A switch reaches a game just as an edit does, so what's said here of when an edit takes effect,
-  waits, is dropped or needs confirming goes for a switch too.
+  waits, is dropped or needs confirming goes for a switch too. So the period in progress keeps the
+  old preset's length, and the table can set its clock to make up for that.
 - A game's preset is the one that it was last given, even while that waits for the break. Only that
   one's edits reach it. Switching back within the period leaves nothing pending, unless the period's
   preset has been edited since it began.

@@ -101,9 +101,9 @@ switch that's waiting for the break is its `pending_preset`. `period.clock_ms` a
 are as of the reply. A display ticks them on by itself, while the game is `running` or `on_break`,
 and stops at zero or at `period.length_ms`.
 
-An edit gets 409 `cuts_game_short`, and saves nothing, if it would take away all the regulation
-periods that a game under way has still to begin, or its overtime when only that is left. Send it
-again with `?cut_game_short=true` if that's what you meant.
+An edit gets 409 `cuts_game_short`, and saves nothing, if it would leave a game under way fewer
+regulation periods still to begin, or take away its overtime. Send it again with
+`?cut_game_short=true` if that's what you meant. Shorter periods need no confirming.
 
 A switch keeps the game's id, score, periods played and clock corrections. Like an edit, it takes
 effect at once before the game or in a break, and otherwise waits for the break. A break then has
@@ -144,8 +144,8 @@ Proved of how the current game is played and shown, for every preset and time:
   Naming the preset that the game was last given changes nothing.
 - A game refuses an edit or a switch that would cut it short, unless that's confirmed, and refuses
   any switch once it's over. It accepts the rest.
-- No unconfirmed edit or switch ends a game, at once or when the period in progress runs out with
-  the same score. It can still take away later periods, or the overtime that would follow them.
+- A game under way never loses a period or its overtime to an unconfirmed edit or switch, whatever
+  the score turns out to be. So no such change ends it, at once or when the period runs out.
 - Switching back, confirmed, undoes a wrong switch, if the game hasn't finished and nothing else has
   been done. That needs the library to have the old preset just as the game had it. If it has been
   deleted, there's no switching back, and if it has a newer version, the game gets that.

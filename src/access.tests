@@ -5,7 +5,8 @@ import server/scenarios
 import server/two_worlds
 import ./samples { hockey, soccer }
 import ./scenes {
-  add_game, add_preset, add_venue, as_display, open_rink, register_display, sign_up, with_server,
+  add_game, add_preset, add_venue, as_display, confirmed, open_rink, register_display, sign_up,
+  with_server,
 }
 
 with scenarios
@@ -24,7 +25,7 @@ test "no outsider can tell what has happened at a venue, even from a refusal or 
       _ = rink.press("begin-period")
       _ = rink.score("home")
       _ = rink.ann.put("{rink.game}/clock", `{"period":1,"clock_ms":60000}`)
-      rink.save(soccer)
+      rink.save(soccer, confirmed)
       _ = rink.press("call-off")
       _ = add_game(rink.ann, rink.venue, rink.preset_id)
       _ = rink.add_display()

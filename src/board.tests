@@ -1,7 +1,9 @@
 import server/scenarios { OpenStream, TestClient }
 import ./preset { Preset }
 import ./samples { hockey, soccer }
-import ./scenes { add_game, add_venue, as_display, open_rink, register_display, with_server }
+import ./scenes {
+  add_game, add_venue, as_display, confirmed, open_rink, register_display, with_server,
+}
 
 with scenarios
 
@@ -21,7 +23,7 @@ test "every display is told of an edit as soon as it's saved" {
     _ = rink.press("begin-period")
     displays = [rink.add_display(), rink.add_display()]
     streams = displays.map(display => listen(display))
-    rink.save(soccer)
+    rink.save(soccer, confirmed)
     expect streams.all(live => is_told(live))
     for display in displays {
       shown = display.get("/board")

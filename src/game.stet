@@ -355,9 +355,9 @@ fn Game.is_cut_short_by(self, edited: Preset) -> Bool {
   }
 
   :regulation(number) = stage else return false
-  if number < edited.periods { return false }
-  number < @latest.preset.periods
-    or (@latest.preset.overtime is not none and edited.overtime is none)
+  was = @latest.preset
+  max(number, edited.periods) < was.periods
+    or (was.overtime is not none and edited.overtime is none)
 }
 
 pub fn Game.after(self, action: Action, now: Moment) -> Game {

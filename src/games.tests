@@ -4,8 +4,8 @@ import server/scenarios { kill, move_clock, start }
 import ./preset { Overtime, Preset }
 import ./samples { hockey, soccer }
 import ./scenes {
-  Rink, add_game, add_operator, add_preset, as_display, is_refused, log_in, save_preset, open_rink,
-  post_game, register_display, sign_up, with_server,
+  Rink, add_game, add_operator, add_preset, as_display, confirmed, is_refused, log_in, save_preset,
+  open_rink, post_game, register_display, sign_up, with_server,
 }
 
 with scenarios
@@ -102,7 +102,7 @@ test "an edit waits for the break, even while the clock is stopped" {
     _ = rink.press("begin-period")
     move_clock(5m)
     stopped = rink.press("stop-clock")
-    rink.save(soccer)
+    rink.save(soccer, confirmed)
     rink.save(short_hockey)
 
     shown = rink.look()
@@ -150,14 +150,14 @@ test "an edit that would end the game changes nothing until it's confirmed" {
     expect shown.text_at("status") == "on_break" and shown.int_at("period.number") == 2
     expect shown.json_at("preset.rules") == json.encode(hockey)
 
-    expect rink.try_saving(two_periods).int_at("version") == 2
+    expect rink.try_saving(two_periods, confirmed).int_at("version") == 2
     for value in ["yes", "1", "0", "on", "TRUE", ""] {
       for preset in [one_period, hockey] {
         expect rink.try_saving(preset, "?cut_game_short={value}").status() == 400
       }
     }
 
-    expect rink.try_saving(one_period, "?cut_game_short=true").int_at("version") == 3
+    expect rink.try_saving(one_period, confirmed).int_at("version") == 3
     expect rink.look().text_at("status") == "finished"
   })
 }
@@ -174,26 +174,28 @@ test "only the venue's operators can cut its game short, or learn that an edit w
   })
 }
 
-test "with a period still to begin, an edit can remove the overtime but not that period" {
+test "with a period still to begin, removing it or the overtime needs confirming" {
   with_server(() => {
     rink = open_rink(hockey)
     rink.play_periods(1)
     _ = rink.press("begin-period")
     expect is_cutting_short(rink.try_saving(two_periods))
-    query = each("", "?cut_game_short=false", "?cut_game_short=true")
-    expect rink.try_saving(no_overtime, query).status() == 200
+    expect is_cutting_short(rink.try_saving(no_overtime, each("", "?cut_game_short=false")))
+    rink.save(no_overtime, confirmed)
     expect rink.look().json_at("pending_preset.rules") == json.encode(no_overtime)
   })
 }
 
-test "in the last period, removing the overtime needs confirming unless a period is added" {
+test "in the last period, removing the overtime needs confirming even if a period is added" {
   with_server(() => {
     rink = open_rink(hockey)
     rink.play_periods(2)
     _ = rink.press("begin-period")
     _ = rink.correct(5, 0)
+    four_periods = Preset { ..hockey, periods: 4, break_seconds: [600, 900, 600] }
     expect is_cutting_short(rink.try_saving(no_overtime))
-    rink.save(Preset { ..no_overtime, periods: 4, break_seconds: [600, 900, 600] })
+    expect is_cutting_short(rink.try_saving(Preset { ..four_periods, overtime: none }))
+    rink.save(four_periods, each("", "?cut_game_short=false", confirmed))
   })
 }
 
@@ -225,7 +227,6 @@ test "an edit needs no confirming unless its own game is in regulation" {
 test "an edit that's saved as a period begins is judged by the period that it finds" {
   with_server(() => {
     rink = open_rink(hockey)
-    rink.play_periods(1)
     (began, saved) = simulate(only: [], () => {
       tasks.all(() => rink.press("begin-period"), () => rink.try_saving(two_periods))
     })
@@ -252,7 +253,7 @@ test "an edit that's waiting for the break doesn't take effect if the game is ca
   with_server(() => {
     rink = open_rink(hockey)
     began = rink.press("begin-period")
-    rink.save(soccer)
+    rink.save(soccer, confirmed)
     expect rink.press("call-off").json_at("preset") == began.json_at("preset")
     expect rink.look().json_at("preset") == began.json_at("preset")
 

@@ -99,11 +99,15 @@ pub fn Rink.correct(self, home: Int, away: Int) -> Reply {
   @ann.put("{@game}/score", json.object().put("home", home).put("away", away).finish())
 }
 
+pub const confirmed = "?cut_game_short=true"
+
 pub fn Rink.try_saving(self, preset: Preset, query: Str = "") -> Reply {
   @ann.put("{@venue}/presets/{@preset_id}{query}", json.encode(preset))
 }
 
-pub fn Rink.save(self, preset: Preset) { expect @try_saving(preset).status() == 200 }
+pub fn Rink.save(self, preset: Preset, query: Str = "") {
+  expect @try_saving(preset, query).status() == 200
+}
 
 pub fn Rink.look(self) -> Reply { @ann.get(@game) }
 

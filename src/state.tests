@@ -278,7 +278,7 @@ const second_version = Version { preset_id: "1", number: 2, preset: soccer }
 fn broken_by_edit(game: Game, in_library: Version, in_game: Version) -> Text {
   broken_by(game, state => {
     state.put_preset(in_library)
-    state.put_game("1", game.with_version(in_game, noon))
+    state.put_game("1", game.with_version(in_game, noon, may_cut_short: true))
     state.put_board("1")
   })
 }
@@ -305,7 +305,7 @@ test "an edit's rules come only from the library" {
   expect broken_by(game, state => state.put_game("2", Game(second_version))) == from_library
 
   // Only calling the game off drops an edit that's waiting.
-  waiting = game.with_version(second_version, noon)
+  waiting = game.with_version(second_version, noon, may_cut_short: true)
   expect broken_by_storing(waiting, waiting.after(:call_off, noon)) == ""
   expect broken_by_storing(waiting, game) == from_library
 }
@@ -325,10 +325,11 @@ fn broken_by_switch(before: Game, after: Game, also: fn(edit State)) -> Text {
 
 test "a game can be switched only to a preset as its own venue's library has it" {
   game = each(Game(first_version), begun(1, 5m), begun(1, 25m))
-  switched = game.with_version(other_preset, noon)
+  switched = game.with_version(other_preset, noon, may_cut_short: true)
   expect broken_by_switch(game, switched, _ => {}) == ""
   for bad in [Version { ..other_preset, number: 2 }, Version { ..other_preset, preset: hockey }] {
-    expect broken_by_switch(game, game.with_version(bad, noon), _ => {}) == from_library
+    expect broken_by_switch(game, game.with_version(bad, noon, may_cut_short: true), _ => {})
+      == from_library
   }
 
   var before = rink_with(game)
@@ -339,7 +340,7 @@ test "a game can be switched only to a preset as its own venue's library has it"
 test "a switch changes no score and no preset" {
   rule = "a switch changes no score and no preset"
   game = begun(1, 5m)
-  switched = game.with_version(other_preset, noon)
+  switched = game.with_version(other_preset, noon, may_cut_short: true)
   expect broken_by_switch(game, switched.after(:score(:home, 1), noon), _ => {}) == rule
   expect broken_by_switch(game, switched, state => state.put_preset(second_version)) == rule
   expect broken_by_switch(game, switched, state => state.presets.remove(("rink", "1"))) == rule

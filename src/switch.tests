@@ -5,7 +5,8 @@ import server/scenarios { OpenStream, Reply, kill, move_clock, start }
 import ./preset { Preset }
 import ./samples { hockey }
 import ./scenes {
-  Rink, add_game, add_preset, add_venue, is_refused, open_rink, save_preset, sign_up, with_server,
+  Rink, add_game, add_preset, add_venue, confirmed, is_refused, open_rink, save_preset, sign_up,
+  with_server,
 }
 
 with scenarios
@@ -95,7 +96,7 @@ test "a game that's switched in a break keeps its score, its periods and its cor
     ended = set_clock(rink, 1, 0)
     move_clock(100s)
 
-    switched = switch_to(rink, junior_id)
+    switched = switch_to(rink, junior_id, confirmed)
     expect switched.text_at("status") == "on_break" and switched.int_at("period.number") == 2
     expect switched.json_at("score") == `{"home":2,"away":1}`
     expect shows(switched, junior_id, 2, 900_000)
@@ -122,7 +123,7 @@ test "edits of the new preset reach the game, and those of the old one don't" {
   with_server(() => {
     (rink, senior_id, junior_id) = rink_with_both()
     rink.play_periods(1)
-    _ = switch_to(rink, junior_id)
+    _ = switch_to(rink, junior_id, confirmed)
     save(rink, senior_id, Preset { ..senior, period_seconds: 600 })
     expect shows(rink.look(), junior_id, 1, 900_000)
     save(rink, junior_id, Preset { ..junior, period_seconds: 840 })
@@ -196,7 +197,7 @@ test "a switch during a period waits for the break, even through a restart" {
     _ = rink.press("begin-period")
     move_clock(1000s)
     stopped = rink.press("stop-clock")
-    switched = switch_to(rink, junior_id)
+    switched = switch_to(rink, junior_id, confirmed)
     for field in ["status", "period", "preset"] {
       expect switched.json_at(field) == stopped.json_at(field)
     }
@@ -220,10 +221,10 @@ test "switching back within the period leaves nothing waiting, unless its preset
   with_server(() => {
     (rink, senior_id, junior_id) = rink_with_both()
     _ = rink.press("begin-period")
-    _ = switch_to(rink, junior_id)
+    _ = switch_to(rink, junior_id, confirmed)
     expect switch_to(rink, senior_id).json_at("pending_preset") == "null"
 
-    _ = switch_to(rink, junior_id)
+    _ = switch_to(rink, junior_id, confirmed)
     save(rink, senior_id, Preset { ..senior, period_seconds: 600 })
     back = switch_to(rink, senior_id)
     expect shows(back, senior_id, 1, 1_200_000)
@@ -248,7 +249,7 @@ test "a period that's reopened after a switch has the preset that it began with"
   with_server(() => {
     (rink, senior_id, junior_id) = rink_with_both()
     rink.play_periods(1)
-    _ = switch_to(rink, junior_id)
+    _ = switch_to(rink, junior_id, confirmed)
     reopened = set_clock(rink, 1, 1_000_000)
     expect shows(reopened, senior_id, 1, 1_200_000)
     expect reopened.int_at("period.clock_ms") == 1_000_000
@@ -283,7 +284,7 @@ test "a switch that would end the game changes nothing until it's confirmed" {
     expect switch_to(rink, short_id, "?cut_game_short=yes").status() == 400
     expect shows(rink.look(), senior_id, 1, 1_200_000) and live.read_for(2s).is_empty()
 
-    finished = switch_to(rink, short_id, "?cut_game_short=true")
+    finished = switch_to(rink, short_id, confirmed)
     expect finished.text_at("status") == "finished" and shows(finished, senior_id, 1, 1_200_000)
   })
 }
@@ -294,7 +295,7 @@ test "in the last period, a switch that takes away the overtime needs confirming
     rink.play_periods(2)
     _ = rink.press("begin-period")
     expect is_refused(switch_to(rink, junior_id), "cuts_game_short")
-    expect switch_to(rink, junior_id, "?cut_game_short=true").text_at("status") == "running"
+    expect switch_to(rink, junior_id, confirmed).text_at("status") == "running"
     move_clock(20m)
     expect rink.look().text_at("status") == "finished"
   })
@@ -311,7 +312,7 @@ test "a switch or an edit that takes away a later period or the overtime needs c
     expect rink.ann.get("{rink.venue}/presets/{senior_id}").int_at("version") == 1
     expect shows(rink.look(), senior_id, 1, 1_200_000)
 
-    switched = switch_to(rink, halves_id, "?cut_game_short=true")
+    switched = switch_to(rink, halves_id, confirmed)
     expect switched.text_at("status") == "on_break" and switched.int_at("period.number") == 2
     expect shows(switched, halves_id, 1, 1_200_000)
     expect shows(switch_to(rink, senior_id), senior_id, 1, 1_200_000)
@@ -344,7 +345,7 @@ test "when a switch, an edit and a period's start arrive together, none of them 
     (began, _, _) = simulate(only: [], () => {
       tasks.all(
         () => rink.press("begin-period"),
-        () => switch_to(rink, junior_id),
+        () => switch_to(rink, junior_id, confirmed),
         () => save(rink, junior_id, Preset { ..junior, period_seconds: 840 }),
       )
     })
@@ -360,7 +361,7 @@ test "whatever fails during a switch, the game has one preset or the other, and 
     (rink, senior_id, junior_id) = rink_with_both()
     rink.play_periods(1)
     _ = rink.correct(2, 1)
-    reply = simulate(() => switch_to(rink, junior_id))
+    reply = simulate(() => switch_to(rink, junior_id, confirmed))
     shown = rink.look()
     expect shown.json_at("score") == `{"home":2,"away":1}`
     expect shows(shown, junior_id, 1, 900_000)

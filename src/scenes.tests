@@ -13,7 +13,8 @@ pub fn is_refused(reply: Reply, code: Str) -> Bool {
   reply.status() == 409 and reply.text_at("error") == code
 }
 
-pub fn address_of(name: Str) -> Text { "{name}@example.com" }
+// A name that isn't a whole address is at example.com.
+pub fn address_of(name: Str) -> Text { if name.has('@') { name } else { "{name}@example.com" } }
 
 pub fn try_joining(name: Str, code: Str) -> Reply {
   body = json.object().put("name", address_of(name)).put("password", "{name} password")
@@ -49,6 +50,23 @@ pub fn mailed_code(path: Str, name: Str) -> Text {
   expect ask_for_code(path, name).status() == 202
   expect scenarios.becomes_true(20s, () => not since.outgoing_calls(to_them).is_empty())
   code_in(since.outgoing_calls(to_them))
+}
+
+// Joins under an address of any script, whose mail may go to another spelling of it. Returns the
+// new operator, and the domain that their code was mailed to.
+pub fn sign_up_abroad(address: Str) -> (TestClient, Text) {
+  (code, domain) = mail_join_code(address)
+  (as_user(domain).with_login(try_joining(address, code)), domain)
+}
+
+// Returns the code, and the domain that the relay was told to send it to.
+pub fn mail_join_code(address: Str) -> (Text, Text) {
+  since = scenarios.checkpoint()
+  expect ask_for_code("/join-code", address).status() == 202
+  expect scenarios.becomes_true(20s, () => not since.outgoing_calls("MAIL").is_empty())
+  [mail] = since.outgoing_calls("MAIL") else panic("one mail is sent")
+  recipient = mail.text.words().get(1) else panic("a mail's call begins with its recipient")
+  (code_in([mail]), recipient.cut('@').1 else panic("a recipient has a domain"))
 }
 
 pub fn reset(code: Str, password: Str) -> Reply {

@@ -1,8 +1,8 @@
 import server/scenarios { Reply, TestClient, as_user, run_command, start }
 import ./samples { hockey, soccer }
 import ./scenes {
-  add_operator, add_preset, add_venue, mailed_code, open_rink, save_preset, sign_up, try_joining,
-  with_server,
+  add_operator, add_preset, add_venue, mailed_code, open_rink, save_preset, mail_join_code, sign_up,
+  sign_up_abroad, try_joining, with_server,
 }
 
 with scenarios
@@ -33,6 +33,36 @@ test "an address has to match whole" {
     start(["VENUE_CREATORS= joann@example.com ,ann@example.com.au"])
     for name in ["ann", "jo.ann", "joann+x"] { expect is_refused(post_venue(sign_up(name))) }
     expect post_venue(sign_up("joann")).status() == 201
+  })
+}
+
+const greek_and_german = "VENUE_CREATORS=q@οδος.gr,bo@münchen.de"
+
+test "a stranger at a look-alike domain can't create a venue, or be added as an operator" {
+  with_server(() => {
+    start([greek_and_german])
+    (stranger, _) = sign_up_abroad("q@οδοσ.gr")
+    expect is_refused(post_venue(stranger))
+
+    (bo, _) = sign_up_abroad("Bo@MÜNCHEN.de")
+    venue = add_venue(bo)
+    refusal = add_operator(bo, venue, "q@οδος.gr")
+    expect refusal.status() == 404 and refusal.text_at("error") == "no_such_account"
+    expect add_operator(bo, venue, "Q@οδοσ.gr").status() == 201
+
+    // The library takes the two addresses for one name, so they can't both have accounts.
+    (code, _) = mail_join_code("q@οδος.gr")
+    expect try_joining("q@οδος.gr", code).status() == 409
+  })
+}
+
+test "a listed address with a final sigma creates venues, and nobody else can join under it" {
+  with_server(() => {
+    start([greek_and_german])
+    (strangers_code, _) = mail_join_code("q@οδοσ.gr")
+    expect try_joining("q@οδος.gr", strangers_code).status() == 403
+    (owner, _) = sign_up_abroad("q@οδος.gr")
+    expect post_venue(owner).status() == 201
   })
 }
 

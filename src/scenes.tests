@@ -14,7 +14,9 @@ pub fn is_refused(reply: Reply, code: Str) -> Bool {
 }
 
 // A name that isn't a whole address is at example.com.
-pub fn address_of(name: Str) -> Text { if name.has('@') { name } else { "{name}@example.com" } }
+pub fn address_of(name: Str) -> Text {
+  if name.has('@') { name } else { "{name}@example.com" }
+}
 
 pub fn try_joining(name: Str, code: Str) -> Reply {
   body = json.object().put("name", address_of(name)).put("password", "{name} password")

@@ -27,6 +27,7 @@ None.
 14. A switch never changes the score, or any preset in the library.
 15. A game is only ever played by presets from its own venue's library.
 16. A correction that names the score it started from never replaces any other score.
+17. Nobody creates a venue or becomes an operator under an address at someone else's domain.
 
 ## Other rules
 - Presets belong to a venue, and its operators share them. They all have the same rights.
@@ -85,6 +86,10 @@ None.
   unless `VENUE_CREATORS` is set and leaves them out. It doesn't affect venues that already exist.
 - The service doesn't start if `VENUE_CREATORS` is empty, or if any entry isn't an address. That
   includes the blank one after a stray comma.
+- A domain is the same if the relay is given the same name for it. So ΟΔΟΣ.gr is οδοσ.gr, and not
+  οδος.gr. An address with its domain spelled as `xn--…` is another account's.
+- Logging in and asking for a reset still take any spelling of an account's name. The code goes to
+  the address that the account joined with.
 - Accounts and venues can't be deleted.
 - A mailed code lasts an hour. A reset ends the operator's sessions, and no second reset mail is
   sent within ten minutes of an unused one.

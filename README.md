@@ -22,6 +22,10 @@ changes. An edit that's saved during a period takes effect at the next break.
 create a venue can fill the server, or leave the venue on someone else's list. The setting doesn't
 remove venues that already exist, so set it from the start.
 
+There, and when an operator is added, an address matches only an account whose mail goes to the same
+domain. Case is otherwise ignored. Two addresses that differ only as `q@οδος.gr` and `q@οδοσ.gr` do
+are at different domains, but can't both have accounts: whoever joins second gets 409 `taken`.
+
 Back up `DATA` before you upgrade. A new version opens an older one's data, but the older one may
 not open it again afterward.
 

@@ -11,3 +11,5 @@ limits src/main.stet
   // and the other excuses a change from the proof of `State.rules`.
   only src/state may use private_rows.Private.read_for_index
   nobody may use saved_state.Tx.skip_proof
+  // The library's lookup takes some different domains for the same one.
+  only src/address may use members.Members.by_name

@@ -4,6 +4,7 @@ import json { Json }
 import server/http { Created, Reply, Request, Response, SignedIn }
 import server/verbs { Verbs }
 import ./access
+import ./address { account_at }
 import ./paging { Page, Wanted }
 import ./state { database, Operator }
 
@@ -33,7 +34,7 @@ data NewOperator is Json { name: Text }
 fn add(caller: SignedIn<Text>, request: Request, venue: Str, new: NewOperator) -> Response {
   database.write(request, caller, (state, tx) => {
     _ = access.writer_for(state, tx, venue)
-    account = tx.members.by_name(new.name) else fail error.new(404, code: "no_such_account")
+    account = account_at(tx.members, new.name) else fail error.new(404, code: "no_such_account")
     if state.operators.has((venue, account.id)) { fail error.conflict(code: "already_an_operator") }
     if state.operators.count_under(venue) >= max_operators_per_venue {
       fail error.conflict(code: "too_many_operators")

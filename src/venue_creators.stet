@@ -2,6 +2,7 @@
 import settings
 import server/account
 import server/members { Members }
+import ./address { account_at }
 
 pub type VenueCreators = anyone | only(addresses: List<Text>)
 
@@ -17,8 +18,7 @@ fn parse(text: Str) -> VenueCreators? {
   if addresses.all(address => account.is_email(address)) { :only(addresses) } else { none }
 }
 
-// `by_name` ignores case just as logging in does, and finds only an address that's been confirmed.
 pub fn VenueCreators.includes(self, accounts: Members, user_id: Str) -> Bool {
   :only(addresses) = self else return true
-  addresses.any(address => accounts.by_name(address)?.id == user_id)
+  addresses.any(address => account_at(accounts, address)?.id == user_id)
 }

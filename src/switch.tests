@@ -339,6 +339,71 @@ test "cutting a game short is judged by its newest rules, from its first period 
   })
 }
 
+fn is_decided_by(game: Reply, preset_id: Str, version: Int) -> Bool {
+  game.text_at("status") == "finished"
+    and game.text_at("deciding_preset.id") == preset_id
+    and game.int_at("deciding_preset.version") == version
+}
+
+test "a draw shows the preset that gave it no overtime, for as long as it's finished" {
+  with_server(() => {
+    (rink, senior_id, junior_id) = rink_with_both()
+    display = rink.add_display()
+    rink.play_periods(2)
+    _ = rink.press("begin-period")
+    _ = rink.score("home")
+    expect switch_to(rink, junior_id, confirmed).json_at("deciding_preset") == "null"
+    _ = set_clock(rink, 3, 0)
+    drawn = rink.correct(1, 1)
+    expect is_decided_by(drawn, junior_id, 1) and shows(drawn, senior_id, 1, 1_200_000)
+    expect drawn.json_at("pending_preset") == "null"
+    expect drawn.json_at("deciding_preset.rules") == json.encode(junior)
+
+    board = display.get("/board")
+    for field in ["status", "preset", "pending_preset", "deciding_preset"] {
+      expect board.json_at("game.{field}") == drawn.json_at(field)
+    }
+
+    save(rink, junior_id, senior)
+    expect rink.look().json_at("deciding_preset") == drawn.json_at("deciding_preset")
+    expect set_clock(rink, 3, 12_000).json_at("deciding_preset") == "null"
+  })
+}
+
+test "only a game that finished with no overtime played has a deciding preset" {
+  with_server(() => {
+    (first, senior_id, _) = rink_with_both()
+    expect first.look().json_at("deciding_preset") == "null"
+    first.play_periods(2)
+    _ = first.score("home")
+    first.play_periods(1)
+    expect is_decided_by(first.look(), senior_id, 1)
+    expect first.look().json_at("deciding_preset") == first.look().json_at("preset")
+
+    second = Rink { ..first, game: add_game(first.ann, first.venue, senior_id) }
+    second.play_periods(3)
+    expect second.look().json_at("deciding_preset") == "null"
+    _ = second.press("begin-period")
+    won = second.score("home")
+    expect won.text_at("status") == "finished" and won.json_at("deciding_preset") == "null"
+
+    third = Rink { ..first, game: add_game(first.ann, first.venue, senior_id) }
+    third.play_periods(1)
+    expect third.press("call-off").json_at("deciding_preset") == "null"
+
+    fourth = Rink { ..first, game: add_game(first.ann, first.venue, senior_id) }
+    fourth.play_periods(2)
+    _ = fourth.score("home")
+    fourth.save(Preset { ..senior, periods: 2, break_seconds: [600] }, confirmed)
+    expect is_decided_by(fourth.look(), senior_id, 2)
+    expect shows(fourth.look(), senior_id, 1, 1_200_000)
+
+    listed = first.ann.get("{first.venue}/games")
+    expect listed.int_at("items.0.deciding_preset.version") == 2
+    expect listed.int_at("items.3.deciding_preset.version") == 1
+  })
+}
+
 test "when a switch, an edit and a period's start arrive together, none of them is lost" {
   with_server(() => {
     (rink, _, junior_id) = rink_with_both()

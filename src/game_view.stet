@@ -18,7 +18,8 @@ pub data GameView {
   period: PeriodView?,
   break_left_ms: Int?,
   preset: PresetView,
-  pending_preset: PresetView?,  // an edit that's waiting for this period to end
+  pending_preset: PresetView?,   // an edit that's waiting for this period to end
+  deciding_preset: PresetView?,  // the one by which nothing follows, if it finished in regulation
   as_of: Moment,
 }
 
@@ -55,6 +56,13 @@ pub fn GameView.new(id: Str, stored: Game, now: Moment) -> GameView {
     result.pending_preset is none
   }
 
+  // A game that finished with no overtime shows the rules that decided so, and no other game does.
+  claim if current.phase is :finished(last) and last.period.stage is not :overtime {
+    result.deciding_preset is some(deciding) and is_view_of(deciding, stored.latest)
+  } else {
+    result.deciding_preset is none
+  }
+
   // A break counts down in real time from the end of the period, and rests at zero.
   claim (result.break_left_ms is not none) == (result.status is :on_break)
   claim if current.phase is :on_break(last) and result.break_left_ms is some(left) {
@@ -85,6 +93,7 @@ pub fn GameView.new(id: Str, stored: Game, now: Moment) -> GameView {
     break_left_ms: game.break_left(now)?.ms(),
     preset: PresetView(period?.version else game.latest),
     pending_preset: if has_pending_edit(game) { PresetView(game.latest) } else { none },
+    deciding_preset: none,
     as_of: now,
   }
 }

@@ -173,6 +173,13 @@ fn Model.check(self, shown: GameView) {
     expect (shown.pending_preset else shown.preset).id == "{@given_preset}"
   }
 
+  // Anyone who reads the deciding rules can see why there's nothing more to play.
+  expect (shown.deciding_preset is not none) == (@status is :finished and not @is_overtime)
+  if shown.deciding_preset is some(deciding) {
+    expect deciding.id == "{@given_preset}" and deciding.rules == @saved.preset()
+    expect deciding.rules.periods <= @period and (deciding.rules.overtime is none or @lead != 0)
+  }
+
   break_length = if @period < @saved.periods { @period } else { 4 }
   break_left = max(break_length - @seconds, 0) * 1000
   expect shown.break_left_ms == if @status is :on_break { some(break_left) } else { none }

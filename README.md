@@ -105,6 +105,10 @@ switch that's waiting for the break is its `pending_preset`. `period.clock_ms` a
 are as of the reply. A display ticks them on by itself, while the game is `running` or `on_break`,
 and stops at zero or at `period.length_ms`.
 
+A game that has finished with no overtime played also has a `deciding_preset`, in the form of
+`preset`. It's the preset and version by which nothing more follows, which differs from `preset` if
+an edit or a switch reached the game after its last period began. For any other game it's null.
+
 An edit gets 409 `cuts_game_short`, and saves nothing, if it would leave a game under way fewer
 regulation periods still to begin, or take away its overtime. Send it again with
 `?cut_game_short=true` if that's what you meant. Shorter periods need no confirming.
@@ -163,6 +167,8 @@ Proved of how the current game is played and shown, for every preset and time:
 - If a score ended sudden death early, only a correction to a level score resumes it. It's then
   stopped, with the version that it began with and exactly the time that it had left. No score
   correction reopens one that ran out.
+- A game that has finished with no overtime played shows the rules that it was last given as its
+  `deciding_preset`, and no other game has one. Those are the rules that decide whether it goes on.
 - The score, status and period that are sent are the game's own. A break counts down in real time
   from the length that the preset gives it, and rests at zero.
 
@@ -194,6 +200,8 @@ Where the proofs stop:
 - They take the machine's time as given. If that's set forward, a running clock jumps on, and its
   period may end. If it's set back, the clock goes back as far as where it was last started, and
   waits there. A period or a game that ran out with nothing saved since is then on again.
+- The service's first version let an edit replace the rules of a game that had finished. A game that
+  it saved that way shows the edit as its `deciding_preset`, since the earlier rules weren't kept.
 - They don't see the request or the reply. It's only tested that each route does what it's named
   for, with the values, preset and confirmation that were sent, and shows that game as of the
   present time. That a refused edit stays out of the library is also only tested.

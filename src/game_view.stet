@@ -93,7 +93,7 @@ pub fn GameView.new(id: Str, stored: Game, now: Moment) -> GameView {
     break_left_ms: game.break_left(now)?.ms(),
     preset: PresetView(period?.version else game.latest),
     pending_preset: if has_pending_edit(game) { PresetView(game.latest) } else { none },
-    deciding_preset: none,
+    deciding_preset: if has_finished_in_regulation(game) { PresetView(game.latest) } else { none },
     as_of: now,
   }
 }
@@ -133,6 +133,10 @@ fn PeriodView.new(period: Period, now: Moment) -> PeriodView {
 
 fn has_pending_edit(game: Game) -> Bool {
   game.phase is :playing(period) and period.version != game.latest
+}
+
+fn has_finished_in_regulation(game: Game) -> Bool {
+  game.phase is :finished(last) and last.period.stage is :regulation(_)
 }
 
 fn period_to_show(game: Game) -> Period? {

@@ -48,6 +48,27 @@ test "a wrong or expired code resets nothing" {
   })
 }
 
+test "a pasted code works with spaces, tabs or line ends around it, but not within it" {
+  with_server(() => {
+    _ = sign_up("ann")
+    code = mailed_code("/forgot", "ann")
+    middle = code.size / 2
+    for bad in ["{code[..middle]} {code[middle..]}", " "] {
+      refusal = reset(bad, "a new long password")
+      expect refusal.status() == 403 and refusal.text_at("error") == "bad_code"
+    }
+
+    pasted = each(" {code}\n", "{code} ", "\t{code}\t\r\n", "\u{a0}{code}\u{a0}")
+    expect reset(pasted, "a new long password").status() == 204
+    expect try_password("ann", "a new long password").status() == 200
+    again = reset(code, "a thief's password")
+    expect again.status() == 403 and again.text_at("error") == "bad_code"
+
+    // A join code takes the same.
+    expect try_joining("bo", pasted.replace(code, mailed_code("/join-code", "bo"))).status() == 201
+  })
+}
+
 test "a code goes only to its owner's inbox, and asking doesn't tell who has an account" {
   with_server(() => {
     _ = sign_up("ann")

@@ -70,7 +70,7 @@ If the game was made with the wrong preset, switch it to the right one.
 | `POST /join-code`, `POST /forgot` | `name` | Mails a code. An account's name is its email address |
 | `POST /join` | `name`, `password`, `code` | Replies with a `token` |
 | `POST /login` | `name`, `password` | Replies with a `token`, which `POST /logout` ends |
-| `POST /reset` | `code`, `password` | Sets a new password |
+| `POST /reset` | `code`, `password` | Sets a new password. Spaces, tabs and line ends around the code are ignored |
 | `GET`, `POST /venues` | `name` | The caller's venues. Someone whom `VENUE_CREATORS` leaves out gets 403 `not_a_venue_creator` from `POST` |
 | `GET /board`, `GET /board/events` | | For a display: its own venue's board |
 | `GET /healthz` | | |

@@ -1,6 +1,7 @@
 // Operators' accounts. An account's name is its email address.
 import error
 import json { Json }
+import unicode
 import server/account
 import server/email_codes
 import server/http { Anyone, NoLimit, Request, Response, SignedIn }
@@ -61,7 +62,8 @@ fn mail_reset_code(_: Anyone<NoLimit>, request: Request, wanted: CodeWanted) -> 
 data Reset is Json { code: Text, password: account.Password }
 
 fn reset_password(_: Anyone<NoLimit>, request: Request, reset: Reset) -> Response {
-  password_reset.finish(request, reset.code, reset.password, database, (_, _) => http.empty(204))
+  code = unicode.trim(reset.code)  // It may have been pasted from the mail.
+  password_reset.finish(request, code, reset.password, database, (_, _) => http.empty(204))
 }
 
 fn log_out(caller: SignedIn<Text>, request: Request) -> Response {

@@ -57,11 +57,7 @@ pub fn GameView.new(id: Str, stored: Game, now: Moment) -> GameView {
   }
 
   // A game that finished with no overtime shows the rules that decided so, and no other game does.
-  claim if current.phase is :finished(last) and last.period.stage is not :overtime {
-    result.deciding_preset is some(deciding) and is_view_of(deciding, stored.latest)
-  } else {
-    result.deciding_preset is none
-  }
+  claim result.shows_what_decided(current)
 
   // A break counts down in real time from the end of the period, and rests at zero.
   claim (result.break_left_ms is not none) == (result.status is :on_break)
@@ -105,6 +101,16 @@ spec fn GameView.shows(self, period: Period, now: Moment) -> Bool {
   is_view_of(@preset, period.version) and shown.clock_ms == clock.ms() and match period.stage {
     :regulation(number) => not shown.is_overtime and shown.number == number
     :overtime => shown.is_overtime and shown.number is none
+  }
+}
+
+// Unless this is opaque, the store's proofs get lost in it.
+spec fn GameView.shows_what_decided(self, game: Game) -> Bool {
+  opaque
+  if game.phase is :finished(last) and last.period.stage is not :overtime {
+    @deciding_preset is some(deciding) and is_view_of(deciding, game.latest)
+  } else {
+    @deciding_preset is none
   }
 }
 

@@ -65,8 +65,8 @@ def join_and_recover_password():
     form = {"name": EMAIL, "password": "a forgotten password", "code": codes.get(timeout=30)}
     call(None, "POST", "/join", form, 201)
     call(None, "POST", "/forgot", {"name": EMAIL}, 202)
-    password = "a new long password"
-    call(None, "POST", "/reset", {"code": codes.get(timeout=30), "password": password}, 204)
+    password, pasted = "a new long password", codes.get(timeout=30) + " " * 60_000
+    call(None, "POST", "/reset", {"code": pasted, "password": password}, 204)
     return call(None, "POST", "/login", {"name": EMAIL, "password": password})["token"]
 
 
@@ -101,6 +101,20 @@ def play_games(token, venue, preset_id, count):
     return game
 
 
+def play_longest_game(token, venue, preset_id):
+    """Plays every period, and corrects the highest score to one that leaves no overtime."""
+    game = play_games(token, venue, preset_id, 1)
+    for period in range(1, LARGEST["periods"] + 1):
+        call(token, "POST", f"{game}/begin-period")
+        call(token, "PUT", f"{game}/clock", {"period": period, "clock_ms": 0})
+
+    highest = {"home": 1_000_000, "away": 1_000_000}
+    correction = {**highest, "away": 999_999, "from": highest}
+    assert call(token, "PUT", f"{game}/score", correction, 409)["error"] == "score_changed"
+    assert call(token, "PUT", f"{game}/score", highest)["deciding_preset"] is None
+    assert call(token, "PUT", f"{game}/score", correction)["deciding_preset"]["rules"] == LARGEST
+
+
 # A list of creators that's empty, or isn't even text, stops it from starting.
 for bad in [b"", b"ann\xff@example.com"]:
     refusal = subprocess.run(
@@ -114,7 +128,8 @@ try:
     venue = "/venues/" + call(ann, "POST", "/venues", {"name": "Rink"}, 201)["id"]
     keys = [display["key"] for display in fill(ann, f"{venue}/displays", {"name": "Wall"}, 100)]
     preset_id, *other_ids = [made["id"] for made in fill(ann, f"{venue}/presets", LARGEST, 1_000)]
-    game = play_games(ann, venue, preset_id, 10_000)
+    play_longest_game(ann, venue, preset_id)
+    game = play_games(ann, venue, preset_id, 9_999)
     call(ann, "POST", f"{game}/begin-period")
 
     displays = call(ann, "GET", f"{venue}/displays")["items"]

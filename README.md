@@ -133,6 +133,15 @@ It gets 409 for the first of these that applies: `not_the_current_game`, `not_st
 means that the game was called off, or that a side is ahead after sudden death. To take that goal
 back, correct the score first.
 
+## Limits
+
+- Beginning a period can't be undone, and time can then no longer be put back on the one before.
+- Calling a game off can't be undone, and needs no confirming.
+- Making the next game can't be undone. The last one can then no longer be corrected, even if the
+  new one is deleted.
+- Only the log shows that mail isn't going out. `/forgot` still gets 202, and `/healthz` 200.
+- An account has 20 sessions at most. Another login ends the one that was used least recently.
+
 ## What's proved, and what's tested
 
 Proved of how the current game is played and shown, for every preset and time:
@@ -208,8 +217,8 @@ Where the proofs stop:
 - It's only tested that an outsider can't learn who a venue's operators are, which displays it has,
   or how many presets and games. What the time that a reply takes gives away isn't tested.
 
-Also only tested: joining, password reset, that a display's key changes nothing, who may make and
-revoke keys, who is named as registering each, how clock corrections are shown and paged, that live
-events arrive, the limits, that games saved by an older version are read as they were, and that
-saves survive crashes, repeats and requests that arrive together. Mail is tested with a simulated
-relay, and not a real one.
+Also only tested: joining, password reset, which account is added as an operator, that a display's
+key changes nothing, who may make and revoke keys, who is named as registering each, how clock
+corrections are shown and paged, that live events arrive, the limits, that games saved by an older
+version are read as they were, and that saves survive crashes, repeats and requests that arrive
+together. Mail is tested with a simulated relay, and not a real one.

@@ -37,6 +37,18 @@ test "a reset replaces the password and ends old sessions, and the displays keep
   })
 }
 
+test "an account has 20 sessions at most" {
+  with_server(() => {
+    first = sign_up("ann")
+    wait(1m)
+    later = List.filled_by(19, _ => scenes.log_in("ann"))
+    one_more = each(true, false)
+    if one_more { _ = scenes.log_in("ann") }
+    expect first.get("/venues").status() == if one_more { 401 } else { 200 }
+    expect later.all(session => session.get("/venues").status() == 200)
+  })
+}
+
 test "a wrong or expired code resets nothing" {
   with_server(() => {
     _ = sign_up("ann")

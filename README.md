@@ -141,6 +141,8 @@ back, correct the score first.
   new one is deleted.
 - Only the log shows that mail isn't going out. `/forgot` still gets 202, and `/healthz` 200.
 - An account has 20 sessions at most. Another login ends the one that was used least recently.
+- The service's first version let an edit replace the rules of a game that had finished. A game that
+  it saved that way shows the edit as its `deciding_preset`, since the earlier rules weren't kept.
 
 ## What's proved, and what's tested
 
@@ -209,8 +211,6 @@ Where the proofs stop:
 - They take the machine's time as given. If that's set forward, a running clock jumps on, and its
   period may end. If it's set back, the clock goes back as far as where it was last started, and
   waits there. A period or a game that ran out with nothing saved since is then on again.
-- The service's first version let an edit replace the rules of a game that had finished. A game that
-  it saved that way shows the edit as its `deciding_preset`, since the earlier rules weren't kept.
 - They don't see the request or the reply. It's only tested that each route does what it's named
   for, with the values, preset and confirmation that were sent, and shows that game as of the
   present time. That a refused edit stays out of the library is also only tested.

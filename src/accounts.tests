@@ -5,8 +5,8 @@ import server/scenarios {
 }
 import ./samples { hockey }
 import ./scenes {
-  ask_for_code, code_in, try_joining, mailed_code, open_rink, reset, sign_up, try_password,
-  with_server,
+  ask_for_code, code_in, try_joining, mailed_code, open_rink, reset, rink_with_both, sign_up,
+  try_password, with_server,
 }
 
 with scenarios
@@ -34,6 +34,16 @@ test "a reset replaces the password and ends old sessions, and the displays keep
     expect try_password("ann", "ann password").status() == 401
     expect try_password("ann", "a new long password").status() == 200
     expect rink.look().status() == 401 and display.get("/board").status() == 200
+  })
+}
+
+test "logging out ends that session, and no other" {
+  with_server(() => {
+    (rink, _, _) = rink_with_both()
+    second = scenes.log_in("ann")
+    expect second.post("/logout", "").status() == 204
+    expect second.get("{rink.venue}/board").status() == 401
+    expect rink.ann.get("{rink.venue}/board").status() == 200
   })
 }
 

@@ -1,8 +1,9 @@
-import server/scenarios { OpenStream, TestClient }
+import server/scenarios { OpenStream, TestClient, anonymous }
 import ./preset { Preset }
 import ./samples { hockey, soccer }
 import ./scenes {
-  add_game, add_venue, as_display, confirmed, open_rink, register_display, with_server,
+  add_game, add_venue, as_display, confirmed, open_rink, register_display, rink_with_both,
+  with_server,
 }
 
 with scenarios
@@ -15,6 +16,15 @@ fn listen(client: TestClient, path: Str = "/board/events") -> OpenStream {
   live = client.stream(path)
   expect is_told(live)
   live
+}
+
+test "/board is only for displays, and /healthz is for anyone" {
+  with_server(() => {
+    (rink, _, _) = rink_with_both()
+    expect rink.add_display().get("/board").status() == 200
+    expect rink.ann.get("/board").status() == 401
+    expect anonymous().get("/healthz").status() == 200
+  })
 }
 
 test "every display is told of an edit as soon as it's saved" {

@@ -2,10 +2,10 @@ import tasks
 import time
 import server/scenarios { kill, move_clock, start }
 import ./preset { Overtime, Preset }
-import ./samples { hockey, soccer }
+import ./samples { hockey, senior, soccer }
 import ./scenes {
   Rink, add_game, add_operator, add_preset, as_display, confirmed, is_refused, log_in, save_preset,
-  open_rink, post_game, register_display, sign_up, with_server,
+  open_rink, post_game, register_display, rink_with_both, sign_up, with_server,
 }
 
 with scenarios
@@ -79,6 +79,26 @@ test "a game has to be over before it's replaced or deleted" {
     expect rink.ann.post("{second}/call-off", "").text_at("status") == "called_off"
     for game in [second, rink.game] { expect rink.ann.delete(game).status() == 204 }
     expect post_game(rink.ann, rink.venue, rink.preset_id).status() == 201
+  })
+}
+
+test "deleting the current game empties the board, and the one before it stays replaced" {
+  with_server(() => {
+    (rink, senior_id, _) = rink_with_both()
+    rink.play_periods(1)
+    _ = rink.score("home")
+    rink.play_periods(2)
+    second = Rink { ..rink, game: add_game(rink.ann, rink.venue, senior_id) }
+    _ = second.press("call-off")
+    expect rink.ann.delete(second.game).status() == 204
+    expect rink.ann.get("{rink.venue}/board").json_at("game") == "null"
+
+    listed = rink.ann.get("{rink.venue}/games")
+    expect listed.int_at("items.size") == 1
+    expect "{rink.venue}/games/{listed.text_at("items.0.id")}" == rink.game
+    expect listed.text_at("items.0.status") == "finished"
+    expect listed.json_at("items.0.score") == `{"home":1,"away":0}`
+    expect is_refused(rink.correct(1, 1), "not_the_current_game")
   })
 }
 
@@ -311,6 +331,23 @@ test "an equalizer on the final horn is entered as a correction, and leads to ov
   })
 }
 
+test "a point in the break before overtime ends the game, until it's corrected to level" {
+  with_server(() => {
+    (rink, senior_id, _) = rink_with_both()
+    rink.play_periods(3)
+    won = rink.score("away")
+    expect won.status() == 200 and won.text_at("status") == "finished"
+    expect won.json_at("score") == `{"home":0,"away":1}` and won.int_at("period.number") == 3
+    expect won.text_at("deciding_preset.id") == senior_id
+    expect won.int_at("deciding_preset.version") == 1
+    expect is_refused(rink.score("home"), "game_over")
+
+    level = correct_from(rink, Score { away: 1 }, Score { home: 1, away: 1 })
+    expect level.text_at("status") == "on_break" and level.json_at("period.is_overtime") == "true"
+    expect level.json_at("deciding_preset") == "null"
+  })
+}
+
 // Regulation has ended 2-2, and sudden death has been on for 40 seconds.
 fn rink_in_overtime() -> Rink {
   rink = open_rink(hockey)
@@ -355,6 +392,26 @@ test "an overtime resumes without an edit that was saved while the game was fini
     expect resumed.text_at("status") == "stopped" and resumed.int_at("period.length_ms") == 300_000
     expect seconds_at(resumed, "period.clock_ms") == 260
     expect resumed.int_at("preset.version") == 1 and resumed.json_at("pending_preset") == "null"
+  })
+}
+
+test "an edit that was waiting when sudden death ended is waiting again once it resumes" {
+  with_server(() => {
+    (rink, _, _) = rink_with_both()
+    rink.play_periods(3)
+    _ = rink.press("begin-period")
+    edited = rink.try_saving(Preset { ..senior, overtime: none })
+    expect edited.status() == 200 and edited.int_at("version") == 2
+
+    won = rink.score("home")
+    expect won.text_at("status") == "finished"
+    expect won.json_at("pending_preset") == "null" and won.json_at("deciding_preset") == "null"
+    expect rink.try_saving(senior).int_at("version") == 3
+
+    resumed = rink.correct(0, 0)
+    expect resumed.text_at("status") == "stopped"
+    expect resumed.json_at("period.is_overtime") == "true"
+    expect resumed.int_at("preset.version") == 1 and resumed.int_at("pending_preset.version") == 2
   })
 }
 
@@ -405,6 +462,17 @@ test "the points and the correction that are sent reach the side that they name"
     corrected = `{"home":1,"away":4}`
     expect rink.ann.put("{rink.game}/score", corrected).status() == 200
     expect rink.add_display().get("/board").json_at("game.score") == corrected
+  })
+}
+
+test "a side with the highest score can't add to it, but the other side can score" {
+  with_server(() => {
+    (rink, _, _) = rink_with_both()
+    _ = rink.press("begin-period")
+    expect rink.correct(1_000_000, 0).status() == 200
+    expect is_refused(rink.score("home"), "score_too_high")
+    scored = rink.score("away")
+    expect scored.status() == 200 and scored.json_at("score") == `{"home":1000000,"away":1}`
   })
 }
 
@@ -464,6 +532,17 @@ test "a correction from a score that has since moved changes nothing" {
     }
 
     expect rink.look().json_at("score") == `{"home":5,"away":5}`
+  })
+}
+
+test "a correction from a score that has moved and come back is accepted" {
+  with_server(() => {
+    (rink, _, _) = rink_with_both()
+    _ = rink.press("begin-period")
+    _ = rink.correct(2, 0)
+    expect rink.score("away").status() == 200 and rink.correct(2, 0).status() == 200
+    corrected = correct_from(rink, Score { home: 2 }, Score { home: 1 })
+    expect corrected.status() == 200 and corrected.json_at("score") == `{"home":1,"away":0}`
   })
 }
 

@@ -2,8 +2,8 @@ import tasks
 import server/scenarios
 import ./samples { hockey, soccer }
 import ./scenes {
-  add_operator, add_venue, as_display, open_rink, register_display, save_preset, sign_up,
-  with_server,
+  add_operator, add_venue, as_display, is_refused, open_rink, register_display, rink_with_both,
+  save_preset, sign_up, with_server,
 }
 
 with scenarios
@@ -27,6 +27,27 @@ test "a volunteer shares the venue from when they're added until they're removed
     expect bo.get(rink.game).status() == 404 and bo.get("/venues").int_at("items.size") == 0
     expect save_preset(bo, rink.venue, rink.preset_id, hockey).status() == 404
     expect display.get("/board").status() == 200
+  })
+}
+
+test "a removed operator's repeat of a write isn't done again, and doesn't show them the game" {
+  with_server(() => {
+    (rink, _, _) = rink_with_both()
+    anns_id = rink.ann.get("{rink.venue}/operators").text_at("items.0.id")
+    bob = sign_up("bob")
+    bobs_id = add_operator(rink.ann, rink.venue, "bob").text_at("id")
+    game_id = rink.press("begin-period").text_at("id")
+    goal = bob.with_header("idempotency-key", "the-first-goal")
+      .new_request("POST", "{rink.game}/points", `{"side":"home"}`)
+    expect goal.send().status() == 200
+    expect rink.ann.delete("{rink.venue}/operators/{bobs_id}").status() == 204
+
+    repeat = goal.send()
+    expect is_refused(repeat, "already_done")
+    expect not repeat.contains(game_id) and not repeat.contains("score")
+    expect rink.look().json_at("score") == `{"home":1,"away":0}`
+    expect rink.ann.delete("{rink.venue}/operators/{bobs_id}").status() == 404
+    expect is_refused(rink.ann.delete("{rink.venue}/operators/{anns_id}"), "last_operator")
   })
 }
 

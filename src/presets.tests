@@ -1,8 +1,8 @@
 import json
 import tasks
 import server/scenarios { kill, start }
-import ./samples { hockey, soccer }
-import ./scenes { add_preset, add_venue, save_preset, sign_up, with_server }
+import ./samples { hockey, senior, soccer }
+import ./scenes { add_preset, add_venue, rink_with_both, save_preset, sign_up, with_server }
 
 with scenarios
 
@@ -45,6 +45,27 @@ test "a preset that can't be played is refused" {
       json.encode(hockey).replace(`"periods":3`, `"periods":101`).replace("600,", "600,".repeat(99))
     expect ann.post("{rink}/presets", too_many).status() == 400
     expect ann.get("{rink}/presets").int_at("items.size") == 0
+  })
+}
+
+test "the library is listed 50 at a time, and a misspelled or oversized preset stays out of it" {
+  with_server(() => {
+    (rink, senior_id, _) = rink_with_both()
+    added = List.filled_by(49, _ => add_preset(rink.ann, rink.venue, soccer))
+    library = "{rink.venue}/presets"
+    first = rink.ann.get(library)
+    expect first.int_at("items.size") == 50 and first.text_at("items.0.id") == senior_id
+    last = rink.ann.get("{library}?from={first.text_at("next")}")
+    expect last.int_at("items.size") == 1 and last.text_at("items.0.id") == added[48]
+    for limit in [0, 201] {
+      expect rink.ann.get("{library}?limit={limit}").status() == 400
+    }
+
+    misspelled = rink.ann.post(library, json.encode(senior).replace("overtime", "overtme"))
+    expect misspelled.status() == 400 and misspelled.text_at("error") == "unknown_name"
+    oversized = json.encode(senior).replace(senior.name, "a".repeat(70_000))
+    expect rink.ann.post(library, oversized).status() == 413
+    expect rink.ann.get("{library}?limit=200").int_at("items.size") == 51
   })
 }
 

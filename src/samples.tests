@@ -17,3 +17,13 @@ pub const soccer: Preset = Preset {
   direction: :up,
   break_seconds: [300],
 }
+
+pub const senior: Preset = Preset { ..hockey, name: "Senior hockey", break_seconds: [600, 600] }
+
+pub const junior: Preset = Preset {
+  name: "Junior hockey",
+  periods: 3,
+  period_seconds: 900,
+  direction: :up,
+  break_seconds: [300, 300],
+}

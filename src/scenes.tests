@@ -3,6 +3,7 @@ import json
 import server/scenarios { Reply, TestClient, anonymous, as_user }
 import ./main
 import ./preset { Preset }
+import ./samples { junior, senior }
 
 pub fn with_server(scene: fn()) {
   settings = ["SMTP={scenarios.mail_relay_address("smtp")}", "MAIL_FROM=club@example.com"]
@@ -107,6 +108,12 @@ pub fn open_rink(preset: Preset) -> Rink {
   venue = add_venue(ann)
   preset_id = add_preset(ann, venue, preset)
   Rink { ann, venue, preset_id, game: add_game(ann, venue, preset_id) }
+}
+
+// A rink with a new game by Senior, and the ids of Senior and Junior.
+pub fn rink_with_both() -> (Rink, Text, Text) {
+  rink = open_rink(senior)
+  (rink, rink.preset_id, add_preset(rink.ann, rink.venue, junior))
 }
 
 pub fn Rink.press(self, button: Str) -> Reply { @ann.post("{@game}/{button}", "") }

@@ -3,23 +3,13 @@ import tasks
 import time
 import server/scenarios { OpenStream, Reply, kill, move_clock, start }
 import ./preset { Preset }
-import ./samples { hockey }
+import ./samples { junior, senior }
 import ./scenes {
-  Rink, add_game, add_preset, add_venue, confirmed, is_refused, open_rink, save_preset, sign_up,
-  with_server,
+  Rink, add_game, add_preset, add_venue, confirmed, is_refused, rink_with_both, save_preset,
+  sign_up, with_server,
 }
 
 with scenarios
-
-const senior: Preset = Preset { ..hockey, name: "Senior hockey", break_seconds: [600, 600] }
-
-const junior: Preset = Preset {
-  name: "Junior hockey",
-  periods: 3,
-  period_seconds: 900,
-  direction: :up,
-  break_seconds: [300, 300],
-}
 
 const halves: Preset = Preset {
   name: "Halves",
@@ -27,12 +17,6 @@ const halves: Preset = Preset {
   period_seconds: 1200,
   direction: :down,
   break_seconds: [600],
-}
-
-// A rink with a new game by Senior, and the ids of Senior and Junior.
-fn rink_with_both() -> (Rink, Text, Text) {
-  rink = open_rink(senior)
-  (rink, rink.preset_id, add_preset(rink.ann, rink.venue, junior))
 }
 
 fn body(preset_id: Str) -> Text { json.object().put("preset_id", preset_id).finish() }
@@ -242,6 +226,20 @@ test "a game that's called off, or finishes, before a switch takes effect shows 
     over = each(rink.press("call-off"), rink.score("home"))
     expect over.text_at("preset.id") == senior_id and over.json_at("pending_preset") == "null"
     expect rink.look().json_at("preset") == began.json_at("preset")
+  })
+}
+
+test "a game that's switched in a break and then called off shows its new preset" {
+  with_server(() => {
+    (rink, _, junior_id) = rink_with_both()
+    rink.play_periods(1)
+    expect switch_to(rink, junior_id, confirmed).status() == 200
+    over = rink.press("call-off")
+    expect over.text_at("status") == "called_off"
+    expect over.text_at("preset.id") == junior_id and over.int_at("preset.version") == 1
+    for field in ["period", "break_left_ms", "pending_preset", "deciding_preset"] {
+      expect over.json_at(field) == "null"
+    }
   })
 }
 

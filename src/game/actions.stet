@@ -189,39 +189,31 @@ pub fn Game.after(self, action: Action, now: Moment) -> Game {
   }
 
   game = @at(now)
-  if action is :correct(_, some(from)) and game.phase is not :not_started | :called_off {
-    if from != game.score { fail Refusal.score_changed }
-  }
-
-  if game.phase is :finished(last) and action is :correct(score, _) {
-    return game.with_final_score(last, score)
-  }
-
-  if game.is_over() { fail Refusal.game_over }
   match action {
-    :begin_period => {
-      period = game.next_period() else fail Refusal.period_in_progress
-      Game { ..game, phase: :playing(period.started(now)) }
-    }
+    :begin_period => Game { ..game, phase: :playing(game.period_to_begin().started(now)) }
     :stop_clock => Game { ..game, phase: :playing(game.period_in_progress().stopped(now)) }
     :start_clock => Game { ..game, phase: :playing(game.period_in_progress().started(now)) }
-    :score(side, points) => game.with_score(game.score.plus(side, points), now)
-    :correct(score, _) => game.with_score(score, now)
-    :call_off => Game {
-      ..game,
-      latest: game.version_in_force(),
-      phase: :called_off,
-      is_called_off_unplayed: game.phase is :not_started,
-    }
+    :score(side, points) => game.with_points(side, points, now)
+    :correct(to, from) => game.corrected(to, from, now)
+    :call_off => game.called_off()
   }
 }
 
-// An edit that's waiting for the break isn't in force yet.
-fn Game.version_in_force(self) -> Version {
-  if @phase is :playing(period) { period.version } else { @latest }
+fn Game.period_to_begin(self) -> Period {
+  if @is_over() { fail Refusal.game_over }
+  @next_period() else fail Refusal.period_in_progress
 }
 
 fn Game.period_in_progress(self) -> Period {
+  if @is_over() { fail Refusal.game_over }
   :playing(period) = @phase else fail Refusal.no_period_in_progress
   period
+}
+
+fn Game.called_off(self) -> Game {
+  if @is_over() { fail Refusal.game_over }
+
+  // An edit or a switch that's waiting is dropped, since its break will never come.
+  latest = if @phase is :playing(period) { period.version } else { @latest }
+  Game { ..self, latest, phase: :called_off, is_called_off_unplayed: @phase is :not_started }
 }

@@ -1,6 +1,19 @@
-// Points, and corrections of the score.
+// Points, and corrections of the score. `Game.after` calls these on the game as it stands now.
 part of game
 
+fn Game.with_points(self, side: Side, points: PointsScored, now: Moment) -> Game {
+  if @is_over() { fail Refusal.game_over }
+  @with_score(@score.plus(side, points), now)
+}
+
+// Unlike points, a correction is accepted after the game has finished.
+fn Game.corrected(self, to: Score, from: Score?, now: Moment) -> Game {
+  game = @with_score(to, now)  // Its refusals come before `score_changed`.
+  if from is some(seen) and seen != @score { fail Refusal.score_changed }
+  game
+}
+
+// A new score may end the game, or show that it hasn't ended after all.
 fn Game.with_score(self, score: Score, now: Moment) -> Game {
   match @phase {
     :not_started => fail Refusal.not_started
@@ -10,7 +23,8 @@ fn Game.with_score(self, score: Score, now: Moment) -> Game {
     :playing(_) => Game { ..self, score }
     // A score on the horn is entered during the break, and may leave no need for overtime.
     :on_break(last) => decide(last, @latest, score)
-    :finished(_) | :called_off => fail Refusal.game_over
+    :finished(last) => @with_final_score(last, score)
+    :called_off => fail Refusal.game_over
   }
 }
 

@@ -151,12 +151,9 @@ pub fn Game.at(self, now: Moment) -> Game {
       and period.played + (last.at - since) == period.length()
   }
 
+  // A break follows if there's more to play, as there is when regulation ends level with an
+  // overtime to come. Otherwise the game has finished.
   claim if @phase is :playing(_) { result.is_rightly_decided() }
-
-  // When regulation ends level, and the preset has overtime, the game isn't over.
-  claim if @phase is :playing(period) and period.stage is :regulation(_) and result.is_over() {
-    @latest.preset.overtime is none or @score.home != @score.away
-  }
 
   :playing(period) = @phase else return self
   ran_out_at = period.ran_out_at(now) else return self

@@ -105,7 +105,7 @@ pub fn Game.after(self, action: Action, now: Moment) -> Game {
   }
 
   // A finished game goes on only if a correction shows that it's owed its overtime, or the rest of
-  // one that sudden death ended.
+  // one that sudden death ended early. So no action restarts an overtime that ran out.
   claim if succeeds and before.phase is :finished(last) {
     action is :correct(score, _)
       and result.phase
@@ -176,11 +176,6 @@ pub fn Game.after(self, action: Action, now: Moment) -> Game {
   // Nothing else ends a period early, unless the game is called off.
   claim if succeeds and before.phase is :playing(period) and result.phase is :finished(_) {
     period.is_sudden_death() and result.score.home != result.score.away
-  }
-
-  // No action restarts an overtime that ran out.
-  claim if succeeds and before.phase is :finished(last) and last.period.stage is :overtime {
-    result.phase == before.phase or last.period.elapsed(last.at) < last.period.length()
   }
 
   // A game that's waiting for a period can always begin it, and it's the one that was on show.

@@ -1,7 +1,7 @@
 // A game, from its first period to its result. Nothing here reads the time or the store. This file
 // says what a game is, and what time alone does to it. What operators do to it is in game/.
 part game/actions, game/scoring, game/new_rules, game/set_clock
-part game/specs, game/undo_proofs
+part game/specs, game/action_proofs, game/undo_proofs
 part game/old_game
 
 import server/store

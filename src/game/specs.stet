@@ -62,6 +62,7 @@ spec fn end_of(period: Period) -> Duration {
   if period.version.preset.direction is :down { 0s } else { period.length() }
 }
 
+// The game after an action, or none if that's refused.
 spec fn Game.tried(self, action: Action, now: Moment) -> Game? {
   @after(action, now) catch _ { return none }
 }

@@ -1,22 +1,12 @@
-import server/scenarios { OpenStream, TestClient, anonymous }
+import server/scenarios { anonymous }
 import ./preset { Preset }
 import ./samples { hockey, soccer }
 import ./scenes {
-  add_game, add_venue, as_display, confirmed, open_rink, register_display, rink_with_both,
-  with_server,
+  add_game, add_venue, as_display, confirmed, is_told, listen, open_rink, register_display,
+  rink_with_both, with_server,
 }
 
 with scenarios
-
-fn is_told(live: OpenStream, limit: Duration = 200ms) -> Bool {
-  live.next(limit).contains("changed")
-}
-
-fn listen(client: TestClient, path: Str = "/board/events") -> OpenStream {
-  live = client.stream(path)
-  expect is_told(live)
-  live
-}
 
 test "/board is only for displays, and /healthz is for anyone" {
   with_server(() => {

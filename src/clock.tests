@@ -1,10 +1,10 @@
 import tasks
-import time
 import server/scenarios { Reply, kill, move_clock, start }
 import ./preset { Overtime, Preset }
 import ./samples
 import ./scenes {
-  Rink, add_game, add_operator, add_venue, is_refused, open_rink, post_game, sign_up, with_server,
+  Rink, add_game, add_operator, add_venue, as_of, is_refused, is_told, listen, open_rink, post_game,
+  sign_up, with_server,
 }
 
 with scenarios
@@ -14,10 +14,6 @@ const football: Preset = Preset { ..samples.soccer, name: "Football", period_sec
 
 // `period` is JSON.
 fn body(period: Str, clock_ms: Int) -> Text { "\{\"period\":{period},\"clock_ms\":{clock_ms}}" }
-
-fn set_clock(rink: Rink, period: Int, clock_ms: Int) -> Reply {
-  rink.ann.put("{rink.game}/clock", body("{period}", clock_ms))
-}
 
 fn set_overtime(rink: Rink, clock_ms: Int) -> Reply {
   rink.ann.put("{rink.game}/clock", body(`"overtime"`, clock_ms))
@@ -29,14 +25,10 @@ fn shows(game: Reply, status: Str, clock_ms: Int) -> Bool {
   game.text_at("status") == status and game.int_at("period.clock_ms") == clock_ms
 }
 
-fn time_at(reply: Reply, field: Str) -> Moment {
-  time.parse(reply.text_at(field)) else panic("that isn't a time")
-}
-
 // What a countdown that showed `ms` at one reply shows at a later one. A scene's calls take a few
 // simulated milliseconds each, so that's never a round number.
 fn counted_down(ms: Int, earlier: Reply, later: Reply) -> Int {
-  (ms * 1ms - (time_at(later, "as_of") - time_at(earlier, "as_of"))).ms()
+  (ms * 1ms - (as_of(later) - as_of(earlier))).ms()
 }
 
 // Period 1 is stopped after about 100 seconds.
@@ -52,16 +44,15 @@ test "a stopped clock stays where it's set, and a running one runs on from there
   with_server(() => {
     rink = stopped_rink()
     stopped_at = rink.look().int_at("period.clock_ms")
-    live = rink.add_display().stream("/board/events")
-    expect live.next(200ms).contains("changed")
-    first = set_clock(rink, 1, 1_112_000)
-    expect shows(first, "stopped", 1_112_000) and live.next(200ms).contains("changed")
+    live = listen(rink.add_display())
+    first = rink.set_clock(1, 1_112_000)
+    expect shows(first, "stopped", 1_112_000) and is_told(live)
     move_clock(1m)
     expect shows(rink.look(), "stopped", 1_112_000)
 
     started = rink.press("start-clock")
     move_clock(10s)
-    second = set_clock(rink, 1, 500_000)
+    second = rink.set_clock(1, 500_000)
     expect shows(second, "running", 500_000)
     move_clock(5s)
     later = rink.look()
@@ -83,17 +74,17 @@ test "the clock is read by the period's own rules, and a waiting edit takes effe
   with_server(() => {
     rink = stopped_rink()
     rink.save(Preset { ..hockey, period_seconds: 600, direction: :up })
-    corrected = set_clock(rink, 1, 900_000)
+    corrected = rink.set_clock(1, 900_000)
     expect shows(corrected, "stopped", 900_000)
     expect corrected.int_at("period.length_ms") == 1_200_000
     expect corrected.int_at("preset.version") == 1
 
-    expect is_refused(set_clock(rink, 1, 1_200_001), "clock_out_of_range")
-    expect is_refused(set_clock(rink, 1, Int.max_value()), "clock_out_of_range")
-    expect set_clock(rink, 1, -1).status() == 400
-    expect is_refused(set_clock(rink, 2, 1_200_001), "wrong_period")
+    expect is_refused(rink.set_clock(1, 1_200_001), "clock_out_of_range")
+    expect is_refused(rink.set_clock(1, Int.max_value()), "clock_out_of_range")
+    expect rink.set_clock(1, -1).status() == 400
+    expect is_refused(rink.set_clock(2, 1_200_001), "wrong_period")
 
-    ended = set_clock(rink, 1, 0)
+    ended = rink.set_clock(1, 0)
     expect shows(ended, "on_break", 0) and ended.int_at("period.number") == 2
     expect ended.int_at("preset.version") == 2 and ended.int_at("period.length_ms") == 600_000
     expect ended.int_at("break_left_ms") == 600_000
@@ -108,27 +99,26 @@ test "a period that's reopened in the break has its own version, and then a whol
     began = rink.press("begin-period")
     move_clock(1300s)
     rink.save(Preset { ..hockey, period_seconds: 900 })
-    live = display.stream("/board/events")
-    expect live.next(200ms).contains("changed")
-    unchanged = set_clock(rink, 1, 0)
+    live = listen(display)
+    unchanged = rink.set_clock(1, 0)
     expect unchanged.int_at("break_left_ms") == counted_down(1_800_000, began, unchanged)
     expect listed(rink).int_at("items.size") == 0 and live.read_for(2s).is_empty()
 
-    reopened = set_clock(rink, 1, 1_000_000)
-    expect reopened.text_at("status") == "stopped" and live.next(200ms).contains("changed")
+    reopened = rink.set_clock(1, 1_000_000)
+    expect reopened.text_at("status") == "stopped" and is_told(live)
     expect reopened.json_at("period")
       == `{"number":1,"is_overtime":false,"clock_ms":1000000,"length_ms":1200000}`
     expect reopened.int_at("preset.version") == 1 and reopened.int_at("pending_preset.version") == 2
     expect listed(rink).int_at("items.0.from_ms") == 0
 
-    _ = set_clock(rink, 1, 3000)
+    _ = rink.set_clock(1, 3000)
     started = rink.press("start-clock")
     move_clock(3s)
     at_break = rink.look()
     expect at_break.int_at("break_left_ms") == counted_down(603_000, started, at_break)
     expect at_break.int_at("preset.version") == 2
     _ = rink.press("begin-period")
-    expect is_refused(set_clock(rink, 1, 3000), "wrong_period")
+    expect is_refused(rink.set_clock(1, 3000), "wrong_period")
   })
 }
 
@@ -140,7 +130,7 @@ test "a finished game that's given time back is decided afresh, without an edit 
     overtime = Overtime { seconds: 600, break_seconds: 60, sudden_death: true }
     rink.save(Preset { ..hockey, overtime })
 
-    reopened = set_clock(rink, 3, 4000)
+    reopened = rink.set_clock(3, 4000)
     expect shows(reopened, "stopped", 4000) and reopened.json_at("score") == `{"home":2,"away":1}`
     expect reopened.int_at("preset.version") == 1 and reopened.json_at("pending_preset") == "null"
 
@@ -190,9 +180,9 @@ test "a clock that counts up ends at its length, and a reopened game can't be re
     rink.play_periods(1)
     _ = rink.press("begin-period")
     _ = rink.score("home")
-    expect shows(set_clock(rink, 2, 2_700_000), "finished", 2_700_000)
+    expect shows(rink.set_clock(2, 2_700_000), "finished", 2_700_000)
 
-    reopened = set_clock(rink, 2, 0)
+    reopened = rink.set_clock(2, 0)
     expect shows(reopened, "stopped", 0) and reopened.int_at("period.number") == 2
     expect listed(rink).int_at("items.1.from_ms") == 2_700_000
     expect listed(rink).int_at("items.1.to_ms") == 0
@@ -203,17 +193,17 @@ test "a clock that counts up ends at its length, and a reopened game can't be re
 test "a game's list is for its own operators, and lasts until the game is deleted" {
   with_server(() => {
     rink = open_rink(hockey)
-    expect is_refused(set_clock(rink, 1, 1000), "not_started")
+    expect is_refused(rink.set_clock(1, 1000), "not_started")
     _ = rink.press("begin-period")
-    expect set_clock(rink, 1, 60_000).status() == 200
+    expect rink.set_clock(1, 60_000).status() == 200
     _ = rink.press("call-off")
-    expect is_refused(set_clock(rink, 1, 1000), "game_over")
+    expect is_refused(rink.set_clock(1, 1000), "game_over")
 
     next = Rink { ..rink, game: add_game(rink.ann, rink.venue, rink.preset_id) }
-    expect is_refused(set_clock(rink, 1, 1000), "not_the_current_game")
+    expect is_refused(rink.set_clock(1, 1000), "not_the_current_game")
     expect listed(rink).int_at("items.size") == 1 and listed(next).int_at("items.size") == 0
     _ = next.press("begin-period")
-    expect set_clock(next, 1, 60_000).status() == 200
+    expect next.set_clock(1, 60_000).status() == 200
 
     bo = sign_up("bo")
     _ = add_venue(bo, "Gym")
@@ -256,7 +246,7 @@ test "a malformed request gets 400, before any other refusal" {
       expect rink.ann.put("{rink.game}/clock", bad).status() == 400
     }
 
-    expect is_refused(set_clock(rink, 100, 0), "not_started")
+    expect is_refused(rink.set_clock(100, 0), "not_started")
   })
 }
 
@@ -264,7 +254,7 @@ test "corrections that arrive together are listed in the order that they moved t
   with_server(() => {
     rink = stopped_rink()
     var clock = rink.look().int_at("period.clock_ms")
-    replies = simulate(only: [], () => tasks.map_index(3, i => set_clock(rink, 1, 1000 + i)))
+    replies = simulate(only: [], () => tasks.map_index(3, i => rink.set_clock(1, 1000 + i)))
     expect replies.all(reply => reply.status() == 200)
     list = listed(rink)
     expect list.int_at("items.size") == 3
@@ -282,7 +272,7 @@ test "a period is either reopened or followed by the next, even if both are aske
     rink = open_rink(hockey)
     rink.play_periods(1)
     (corrected, began) = simulate(only: [], () => {
-      tasks.all(() => set_clock(rink, 1, 12_000), () => rink.press("begin-period"))
+      tasks.all(() => rink.set_clock(1, 12_000), () => rink.press("begin-period"))
     })
 
     if corrected.status() == 200 {
@@ -298,7 +288,7 @@ test "whatever fails while the clock is set, it jumps exactly if the jump is lis
   with_server(() => {
     rink = stopped_rink()
     stopped_at = rink.look().int_at("period.clock_ms")
-    reply = simulate(() => set_clock(rink, 1, 12_000))
+    reply = simulate(() => rink.set_clock(1, 12_000))
     count = listed(rink).int_at("items.size")
     expect count <= 1
       and shows(rink.look(), "stopped", if count == 1 { 12_000 } else { stopped_at })
@@ -310,19 +300,19 @@ test "a game has room for 1,000 corrections, even if two are sent for its last p
   set_time_limit(2m)
   with_server(() => {
     rink = stopped_rink()
-    for clock_ms in 1..1_000 { expect set_clock(rink, 1, clock_ms).status() == 200 }
-    replies = tasks.map_index(2, _ => set_clock(rink, 1, 1_000))
+    for clock_ms in 1..1_000 { expect rink.set_clock(1, clock_ms).status() == 200 }
+    replies = tasks.map_index(2, _ => rink.set_clock(1, 1_000))
     expect replies.count(reply => reply.status() == 200) == 1
     expect replies.any(reply => is_refused(reply, "too_many_corrections"))
 
     // The other refusals come first, and what wouldn't be listed is still accepted.
-    expect is_refused(set_clock(rink, 1, 1_200_001), "clock_out_of_range")
-    expect is_refused(set_clock(rink, 1, 0), "too_many_corrections")
+    expect is_refused(rink.set_clock(1, 1_200_001), "clock_out_of_range")
+    expect is_refused(rink.set_clock(1, 0), "too_many_corrections")
     expect shows(rink.look(), "stopped", 1_000)
     _ = rink.press("start-clock")
     move_clock(1s)
-    expect set_clock(rink, 1, 0).text_at("status") == "on_break"
-    expect is_refused(set_clock(rink, 1, 1), "too_many_corrections")
+    expect rink.set_clock(1, 0).text_at("status") == "on_break"
+    expect is_refused(rink.set_clock(1, 1), "too_many_corrections")
 
     var cursor = ""
     for first in 1..=1_000 by 200 {

@@ -1,21 +1,17 @@
 import tasks
-import time
 import server/scenarios { kill, move_clock, start }
 import ./preset { Overtime, Preset }
 import ./samples { hockey, senior, soccer }
 import ./scenes {
-  Rink, add_game, add_operator, add_preset, as_display, confirmed, is_refused, log_in, save_preset,
-  open_rink, post_game, register_display, rink_with_both, sign_up, with_server,
+  Rink, add_game, add_operator, add_preset, as_display, as_of, confirmed, is_refused, is_told,
+  listen, log_in, save_preset, open_rink, post_game, register_display, rink_with_both, sign_up,
+  with_server,
 }
 
 with scenarios
 
 // A scene's calls take a few simulated milliseconds each, so this rounds to the nearest second.
 fn seconds_at(reply: scenarios.Reply, field: Str) -> Int { (reply.int_at(field) + 500) / 1000 }
-
-fn as_of(reply: scenarios.Reply) -> Moment {
-  time.parse(reply.text_at("as_of")) else panic("as_of isn't a time")
-}
 
 test "a hockey game goes through its breaks to sudden death" {
   with_server(() => {
@@ -365,12 +361,11 @@ test "when a sudden-death goal is disallowed, the overtime goes on from where it
     expect won.text_at("status") == "finished" and seconds_at(won, "period.clock_ms") == 260
 
     move_clock(10m)
-    live = as_display("rink", register_display(log_in("ann"), rink.venue)).stream("/board/events")
-    expect live.next(200ms).contains("changed")
+    live = listen(as_display("rink", register_display(log_in("ann"), rink.venue)))
     resumed = rink.correct(2, 2)
     expect resumed.text_at("status") == "stopped"
     expect resumed.json_at("period") == won.json_at("period")
-    expect live.next(200ms).contains("changed")
+    expect is_told(live)
 
     expect rink.press("start-clock").text_at("status") == "running"
     move_clock(60s)
@@ -509,8 +504,7 @@ test "a correction from a score that has since moved changes nothing" {
   with_server(() => {
     (rink, bob) = rink_with_bob()
     expect bob.post("{rink.game}/points", `{"side":"away"}`).status() == 200
-    live = rink.add_display().stream("/board/events")
-    expect live.next(200ms).contains("changed")
+    live = listen(rink.add_display())
     expect is_refused(correct_from(rink, Score { home: 2 }, Score { home: 1 }), "score_changed")
     expect rink.look().json_at("score") == `{"home":2,"away":1}` and live.read_for(2s).is_empty()
 

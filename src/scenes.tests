@@ -1,6 +1,7 @@
 // Helpers for the tests that run the real server on a simulated network, disk and clock.
 import json
-import server/scenarios { Reply, TestClient, anonymous, as_user }
+import time
+import server/scenarios { OpenStream, Reply, TestClient, anonymous, as_user }
 import ./main
 import ./preset { Preset }
 import ./samples { junior, senior }
@@ -12,6 +13,11 @@ pub fn with_server(scene: fn()) {
 
 pub fn is_refused(reply: Reply, code: Str) -> Bool {
   reply.status() == 409 and reply.text_at("error") == code
+}
+
+// The time that a game's reply is as of.
+pub fn as_of(game: Reply) -> Moment {
+  time.parse(game.text_at("as_of")) else panic("as_of isn't a time")
 }
 
 // A name that isn't a whole address is at example.com.
@@ -126,6 +132,10 @@ pub fn Rink.correct(self, home: Int, away: Int) -> Reply {
   @ann.put("{@game}/score", json.object().put("home", home).put("away", away).finish())
 }
 
+pub fn Rink.set_clock(self, period: Int, clock_ms: Int) -> Reply {
+  @ann.put("{@game}/clock", json.object().put("period", period).put("clock_ms", clock_ms).finish())
+}
+
 pub const confirmed = "?cut_game_short=true"
 
 pub fn Rink.try_saving(self, preset: Preset, query: Str = "") -> Reply {
@@ -154,6 +164,18 @@ pub fn as_display(name: Str, registered: Reply) -> TestClient {
 }
 
 pub fn Rink.add_display(self) -> TestClient { as_display("rink", register_display(@ann, @venue)) }
+
+// Whether the board's next event is `changed`, and comes in time.
+pub fn is_told(live: OpenStream, limit: Duration = 200ms) -> Bool {
+  live.next(limit).contains("changed")
+}
+
+// Opens a board's events, and reads the one that's sent at once.
+pub fn listen(client: TestClient, path: Str = "/board/events") -> OpenStream {
+  live = client.stream(path)
+  expect is_told(live)
+  live
+}
 
 pub fn add_operator(operator: TestClient, venue: Str, name: Str) -> Reply {
   operator.post("{venue}/operators", json.object().put("name", address_of(name)).finish())

@@ -1,12 +1,11 @@
 import json
 import tasks
-import time
-import server/scenarios { OpenStream, Reply, kill, move_clock, start }
+import server/scenarios { Reply, kill, move_clock, start }
 import ./preset { Preset }
 import ./samples { junior, senior }
 import ./scenes {
-  Rink, add_game, add_preset, add_venue, confirmed, is_refused, rink_with_both, save_preset,
-  sign_up, with_server,
+  Rink, add_game, add_preset, add_venue, as_of, confirmed, is_refused, is_told, listen,
+  rink_with_both, save_preset, sign_up, with_server,
 }
 
 with scenarios
@@ -29,34 +28,17 @@ fn save(rink: Rink, preset_id: Str, preset: Preset) {
   expect save_preset(rink.ann, rink.venue, preset_id, preset).status() == 200
 }
 
-fn set_clock(rink: Rink, period: Int, clock_ms: Int) -> Reply {
-  sent = json.object().put("period", period).put("clock_ms", clock_ms).finish()
-  rink.ann.put("{rink.game}/clock", sent)
-}
-
 fn shows(game: Reply, preset_id: Str, version: Int, length_ms: Int) -> Bool {
   game.text_at("preset.id") == preset_id
     and game.int_at("preset.version") == version
     and game.int_at("period.length_ms") == length_ms
 }
 
-fn as_of(reply: Reply) -> Moment {
-  time.parse(reply.text_at("as_of")) else panic("as_of isn't a time")
-}
-
-fn is_told(live: OpenStream) -> Bool { live.next(200ms).contains("changed") }
-
-fn listen(rink: Rink) -> OpenStream {
-  live = rink.add_display().stream("/board/events")
-  expect is_told(live)
-  live
-}
-
 test "a switch before the first period takes effect at once, and displays are told" {
   with_server(() => {
     (rink, _, junior_id) = rink_with_both()
     library = rink.ann.get("{rink.venue}/presets").body
-    live = listen(rink)
+    live = listen(rink.add_display())
     switched = switch_to(rink, junior_id)
     expect switched.status() == 200 and "{rink.venue}/games/{switched.text_at("id")}" == rink.game
     expect switched.text_at("status") == "not_started" and shows(switched, junior_id, 1, 900_000)
@@ -77,7 +59,7 @@ test "a game that's switched in a break keeps its score, its periods and its cor
     save(rink, junior_id, Preset { ..junior, name: "Under 14s" })
     _ = rink.press("begin-period")
     _ = rink.correct(2, 1)
-    ended = set_clock(rink, 1, 0)
+    ended = rink.set_clock(1, 0)
     move_clock(100s)
 
     switched = switch_to(rink, junior_id, confirmed)
@@ -121,7 +103,7 @@ test "edits of the new preset reach the game, and those of the old one don't" {
 test "naming the same preset changes nothing, and switching back gets its latest version" {
   with_server(() => {
     (rink, senior_id, junior_id) = rink_with_both()
-    live = listen(rink)
+    live = listen(rink.add_display())
     expect shows(switch_to(rink, senior_id), senior_id, 1, 1_200_000)
     expect live.read_for(2s).is_empty()
 
@@ -196,7 +178,7 @@ test "a switch during a period waits for the break, even through a restart" {
     expect shows(rink.look(), senior_id, 1, 1_200_000)
     expect rink.look().int_at("pending_preset.rules.period_seconds") == 840
 
-    at_break = set_clock(rink, 1, 0)
+    at_break = rink.set_clock(1, 0)
     expect shows(at_break, junior_id, 2, 840_000) and at_break.int_at("break_left_ms") == 300_000
   })
 }
@@ -248,11 +230,11 @@ test "a period that's reopened after a switch has the preset that it began with"
     (rink, senior_id, junior_id) = rink_with_both()
     rink.play_periods(1)
     _ = switch_to(rink, junior_id, confirmed)
-    reopened = set_clock(rink, 1, 1_000_000)
+    reopened = rink.set_clock(1, 1_000_000)
     expect shows(reopened, senior_id, 1, 1_200_000)
     expect reopened.int_at("period.clock_ms") == 1_000_000
     expect reopened.text_at("pending_preset.id") == junior_id
-    expect shows(set_clock(rink, 1, 0), junior_id, 1, 900_000)
+    expect shows(rink.set_clock(1, 0), junior_id, 1, 900_000)
   })
 }
 
@@ -262,7 +244,7 @@ test "naming a reopened game's own preset doesn't fetch an edit that it missed" 
     rink.play_periods(3)
     _ = rink.score("home")
     save(rink, senior_id, junior)
-    _ = set_clock(rink, 3, 4000)
+    _ = rink.set_clock(3, 4000)
     same = switch_to(rink, senior_id)
     expect shows(same, senior_id, 1, 1_200_000) and same.json_at("pending_preset") == "null"
   })
@@ -273,8 +255,8 @@ test "a switch that would end the game changes nothing until it's confirmed" {
     (rink, senior_id, _) = rink_with_both()
     short_id = add_preset(rink.ann, rink.venue, Preset { ..junior, periods: 1, break_seconds: [] })
     _ = rink.press("begin-period")
-    _ = set_clock(rink, 1, 0)
-    live = listen(rink)
+    _ = rink.set_clock(1, 0)
+    live = listen(rink.add_display())
     for query in ["", "?cut_game_short=false"] {
       expect is_refused(switch_to(rink, short_id, query), "cuts_game_short")
     }
@@ -351,7 +333,7 @@ test "a draw shows the preset that gave it no overtime, for as long as it's fini
     _ = rink.press("begin-period")
     _ = rink.score("home")
     expect switch_to(rink, junior_id, confirmed).json_at("deciding_preset") == "null"
-    _ = set_clock(rink, 3, 0)
+    _ = rink.set_clock(3, 0)
     drawn = rink.correct(1, 1)
     expect is_decided_by(drawn, junior_id, 1) and shows(drawn, senior_id, 1, 1_200_000)
     expect drawn.json_at("pending_preset") == "null"
@@ -364,7 +346,7 @@ test "a draw shows the preset that gave it no overtime, for as long as it's fini
 
     save(rink, junior_id, senior)
     expect rink.look().json_at("deciding_preset") == drawn.json_at("deciding_preset")
-    expect set_clock(rink, 3, 12_000).json_at("deciding_preset") == "null"
+    expect rink.set_clock(3, 12_000).json_at("deciding_preset") == "null"
   })
 }
 

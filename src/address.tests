@@ -1,6 +1,6 @@
 import unicode
 import server/scenarios { start }
-import ./scenes { add_operator, add_venue, mail_join_code, sign_up, sign_up_abroad, with_server }
+import ./scenes { add_operator, add_venue, receive_mail, sign_up, sign_up_abroad, with_server }
 
 with scenarios
 
@@ -28,11 +28,11 @@ test "an address stands for an account only if the mail of both goes to one doma
     ann = sign_up("ann")
     venue = add_venue(ann)
     for i, (letter, joined_with) in spellings {
-      (_, listed_domain) = mail_join_code(listed[i])
+      listed_mail = receive_mail("/join-code", listed[i])
       (member, domain) = sign_up_abroad("q{i}@{joined_with}.GR")
       created = member.post("/venues", `{"name":"Rink"}`).status()
       added = add_operator(ann, venue, listed[i]).status()
-      is_one_domain = unicode.lower_simple(domain) == unicode.lower_simple(listed_domain)
+      is_one_domain = unicode.lower_simple(domain) == unicode.lower_simple(listed_mail.domain())
 
       // Plain ASCII letters aren't taken for others, even if the mail would go to the same place.
       is_one_name = (Int(letter) < 128) == (Int(joined_with) < 128)

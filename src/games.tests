@@ -4,8 +4,7 @@ import ./preset { Overtime, Preset }
 import ./samples { hockey, senior, soccer }
 import ./scenes {
   Rink, add_game, add_operator, add_preset, as_display, as_of, confirmed, is_refused, is_told,
-  listen, log_in, save_preset, open_rink, post_game, register_display, rink_with_both, sign_up,
-  with_server,
+  listen, log_in, open_rink, post_game, register_display, rink_with_both, sign_up, with_server,
 }
 
 with scenarios
@@ -283,7 +282,7 @@ test "a game isn't changed by another preset's edit, or by the deletion of its o
   with_server(() => {
     rink = open_rink(hockey)
     other = add_preset(rink.ann, rink.venue, soccer)
-    _ = save_preset(rink.ann, rink.venue, other, short_hockey)
+    rink.save(short_hockey, id: other)
     expect rink.ann.delete("{rink.venue}/presets/{rink.preset_id}").status() == 204
     expect rink.press("begin-period").json_at("preset.rules") == json.encode(hockey)
   })
@@ -305,7 +304,7 @@ test "a period that begins as an edit is saved has one version, and the edit isn
 test "whatever fails while an edit is saved, the game gets it exactly if the library does" {
   with_server(() => {
     rink = open_rink(hockey)
-    reply = simulate(() => save_preset(rink.ann, rink.venue, rink.preset_id, short_hockey))
+    reply = simulate(() => rink.try_saving(short_hockey))
     in_library = rink.ann.get("{rink.venue}/presets/{rink.preset_id}")
     expect rink.look().json_at("preset") == in_library.body
     if reply.end is :status(200) { expect in_library.int_at("version") == 2 }

@@ -1,12 +1,13 @@
 // These tests find each route by themselves. Each feature's own tests are beside its module.
+import json
 import server/access_test { Customer }
 import server/request_search
 import server/scenarios
 import ./preset { Overtime, Preset }
 import ./samples { hockey }
 import ./scenes {
-  add_game, add_operator, as_display, register_display, add_preset, add_venue, save_preset, log_in,
-  mailed_code, reset, sign_up, with_server,
+  add_game, add_operator, as_display, register_display, add_preset, add_venue, log_in, mailed_code,
+  reset, sign_up, with_server,
 }
 
 with scenarios
@@ -20,7 +21,7 @@ fn set_up_customer(name: Str) -> Customer {
     overtime = Overtime { seconds: 5, break_seconds: 5, sudden_death }
     preset = Preset { ..hockey, name: "{name}'s hockey", overtime }
     id = add_preset(owner, venue, preset)
-    _ = save_preset(owner, venue, id, preset)
+    _ = owner.put("{venue}/presets/{id}", json.encode(preset))
     game = add_game(owner, venue, id)
     _ = owner.post("{game}/begin-period", "")
     _ = owner.post("{game}/points", `{"side":"home"}`)

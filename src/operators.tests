@@ -3,7 +3,7 @@ import server/scenarios
 import ./samples { hockey, soccer }
 import ./scenes {
   add_operator, add_venue, as_display, is_refused, open_rink, register_display, rink_with_both,
-  save_preset, sign_up, with_server,
+  sign_up, with_server,
 }
 
 with scenarios
@@ -18,14 +18,15 @@ test "a volunteer shares the venue from when they're added until they're removed
     id = add_operator(rink.ann, rink.venue, "bo").text_at("id")
     expect add_operator(rink.ann, rink.venue, "bo").contains("already_an_operator")
     expect bo.get("{rink.venue}/operators").int_at("items.size") == 2
-    expect save_preset(bo, rink.venue, rink.preset_id, soccer).status() == 200
+    preset_path = "{rink.venue}/presets/{rink.preset_id}"
+    expect bo.put(preset_path, json.encode(soccer)).status() == 200
     display = as_display("bo", register_display(bo, rink.venue))
     live = bo.stream("{rink.venue}/board/events")
 
     expect rink.ann.delete("{rink.venue}/operators/{id}").status() == 204
     expect live.wait_for_close(2s) == 1000
     expect bo.get(rink.game).status() == 404 and bo.get("/venues").int_at("items.size") == 0
-    expect save_preset(bo, rink.venue, rink.preset_id, hockey).status() == 404
+    expect bo.put(preset_path, json.encode(hockey)).status() == 404
     expect display.get("/board").status() == 200
   })
 }

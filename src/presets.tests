@@ -2,7 +2,7 @@ import json
 import tasks
 import server/scenarios { kill, start }
 import ./samples { hockey, senior, soccer }
-import ./scenes { add_preset, add_venue, rink_with_both, save_preset, sign_up, with_server }
+import ./scenes { add_preset, add_venue, rink_with_both, sign_up, with_server }
 
 with scenarios
 
@@ -10,16 +10,16 @@ test "a preset is saved, edited and deleted, and survives a crash" {
   with_server(() => {
     ann = sign_up("ann")
     rink = add_venue(ann)
-    id = add_preset(ann, rink, hockey)
+    path = "{rink}/presets/{add_preset(ann, rink, hockey)}"
     expect ann.get("{rink}/presets").json_at("items.0.rules") == json.encode(hockey)
-    expect save_preset(ann, rink, id, soccer).int_at("version") == 2
+    expect ann.put(path, json.encode(soccer)).int_at("version") == 2
 
     kill()
     start([])
-    expect ann.get("{rink}/presets/{id}").json_at("rules") == json.encode(soccer)
-    expect ann.delete("{rink}/presets/{id}").status() == 204
-    expect ann.get("{rink}/presets/{id}").status() == 404
-    expect save_preset(ann, rink, id, soccer).status() == 404
+    expect ann.get(path).json_at("rules") == json.encode(soccer)
+    expect ann.delete(path).status() == 204
+    expect ann.get(path).status() == 404
+    expect ann.put(path, json.encode(soccer)).status() == 404
   })
 }
 
@@ -73,9 +73,9 @@ test "edits that are saved at the same time each get their own version" {
   with_server(() => {
     ann = sign_up("ann")
     rink = add_venue(ann)
-    id = add_preset(ann, rink, hockey)
+    path = "{rink}/presets/{add_preset(ann, rink, hockey)}"
     versions = simulate(only: [], () => {
-      tasks.map_index(3, _ => save_preset(ann, rink, id, soccer).int_at("version"))
+      tasks.map_index(3, _ => ann.put(path, json.encode(soccer)).int_at("version"))
     })
 
     expect versions.sorted() == [2, 3, 4]

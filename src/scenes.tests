@@ -53,29 +53,34 @@ pub fn code_in(mails: [scenarios.OutgoingCall]) -> Text {
   (code else panic("the mail has no code")).trim()
 }
 
-pub fn mailed_code(path: Str, name: Str) -> Text {
+// `recipient` is the address that the relay was given, which may be another spelling of the one
+// that was asked for.
+pub data CodeMail { code: Text, recipient: Text }
+
+pub fn CodeMail.domain(self) -> Str { @recipient.cut('@').1 else panic("a recipient has a domain") }
+
+// Asks for a code, and waits for the one mail that's sent.
+pub fn receive_mail(path: Str, name: Str) -> CodeMail {
   since = scenarios.checkpoint()
-  to_them = "MAIL {address_of(name)}"
   expect ask_for_code(path, name).status() == 202
-  expect scenarios.becomes_true(20s, () => not since.outgoing_calls(to_them).is_empty())
-  code_in(since.outgoing_calls(to_them))
-}
-
-// Joins under an address of any script, whose mail may go to another spelling of it. Returns the
-// new operator, and the domain that their code was mailed to.
-pub fn sign_up_abroad(address: Str) -> (TestClient, Text) {
-  (code, domain) = mail_join_code(address)
-  (as_user(domain).with_login(try_joining(address, code)), domain)
-}
-
-// Returns the code, and the domain that the relay was told to send it to.
-pub fn mail_join_code(address: Str) -> (Text, Text) {
-  since = scenarios.checkpoint()
-  expect ask_for_code("/join-code", address).status() == 202
   expect scenarios.becomes_true(20s, () => not since.outgoing_calls("MAIL").is_empty())
   [mail] = since.outgoing_calls("MAIL") else panic("one mail is sent")
   recipient = mail.text.words().get(1) else panic("a mail's call begins with its recipient")
-  (code_in([mail]), recipient.cut('@').1 else panic("a recipient has a domain"))
+  CodeMail { code: code_in([mail]), recipient }
+}
+
+// The code in that mail, which has to go to exactly this person's address.
+pub fn mailed_code(path: Str, name: Str) -> Text {
+  mail = receive_mail(path, name)
+  expect mail.recipient == address_of(name)
+  mail.code
+}
+
+// Joins under an address of any script. Returns the new operator, and the domain that their code
+// was mailed to.
+pub fn sign_up_abroad(address: Str) -> (TestClient, Text) {
+  mail = receive_mail("/join-code", address)
+  (as_user(mail.domain()).with_login(try_joining(address, mail.code)), mail.domain())
 }
 
 pub fn reset(code: Str, password: Str) -> Reply {
@@ -91,10 +96,6 @@ pub fn add_venue(operator: TestClient, name: Str = "Rink") -> Text {
 // Returns the new preset's id.
 pub fn add_preset(operator: TestClient, venue: Str, preset: Preset) -> Text {
   operator.post("{venue}/presets", json.encode(preset)).text_at("id")
-}
-
-pub fn save_preset(operator: TestClient, venue: Str, id: Str, preset: Preset) -> Reply {
-  operator.put("{venue}/presets/{id}", json.encode(preset))
 }
 
 pub fn post_game(operator: TestClient, venue: Str, preset_id: Str) -> Reply {
@@ -138,12 +139,13 @@ pub fn Rink.set_clock(self, period: Int, clock_ms: Int) -> Reply {
 
 pub const confirmed = "?cut_game_short=true"
 
-pub fn Rink.try_saving(self, preset: Preset, query: Str = "") -> Reply {
-  @ann.put("{@venue}/presets/{@preset_id}{query}", json.encode(preset))
+// Ann edits the rink's own preset, or else the one with this id.
+pub fn Rink.try_saving(self, preset: Preset, query: Str = "", id: Str? = none) -> Reply {
+  @ann.put("{@venue}/presets/{id else @preset_id}{query}", json.encode(preset))
 }
 
-pub fn Rink.save(self, preset: Preset, query: Str = "") {
-  expect @try_saving(preset, query).status() == 200
+pub fn Rink.save(self, preset: Preset, query: Str = "", id: Str? = none) {
+  expect @try_saving(preset, query, id).status() == 200
 }
 
 pub fn Rink.look(self) -> Reply { @ann.get(@game) }

@@ -5,7 +5,7 @@ import ./preset { Preset }
 import ./samples { junior, senior }
 import ./scenes {
   Rink, add_game, add_preset, add_venue, as_of, confirmed, is_refused, is_told, listen,
-  rink_with_both, save_preset, sign_up, with_server,
+  rink_with_both, sign_up, with_server,
 }
 
 with scenarios
@@ -22,10 +22,6 @@ fn body(preset_id: Str) -> Text { json.object().put("preset_id", preset_id).fini
 
 fn switch_to(rink: Rink, preset_id: Str, query: Str = "") -> Reply {
   rink.ann.put("{rink.game}/preset{query}", body(preset_id))
-}
-
-fn save(rink: Rink, preset_id: Str, preset: Preset) {
-  expect save_preset(rink.ann, rink.venue, preset_id, preset).status() == 200
 }
 
 fn shows(game: Reply, preset_id: Str, version: Int, length_ms: Int) -> Bool {
@@ -56,7 +52,7 @@ test "a switch before the first period takes effect at once, and displays are to
 test "a game that's switched in a break keeps its score, its periods and its corrections" {
   with_server(() => {
     (rink, _, junior_id) = rink_with_both()
-    save(rink, junior_id, Preset { ..junior, name: "Under 14s" })
+    rink.save(Preset { ..junior, name: "Under 14s" }, id: junior_id)
     _ = rink.press("begin-period")
     _ = rink.correct(2, 1)
     ended = rink.set_clock(1, 0)
@@ -90,9 +86,9 @@ test "edits of the new preset reach the game, and those of the old one don't" {
     (rink, senior_id, junior_id) = rink_with_both()
     rink.play_periods(1)
     _ = switch_to(rink, junior_id, confirmed)
-    save(rink, senior_id, Preset { ..senior, period_seconds: 600 })
+    rink.save(Preset { ..senior, period_seconds: 600 }, id: senior_id)
     expect shows(rink.look(), junior_id, 1, 900_000)
-    save(rink, junior_id, Preset { ..junior, period_seconds: 840 })
+    rink.save(Preset { ..junior, period_seconds: 840 }, id: junior_id)
     expect shows(rink.look(), junior_id, 2, 840_000)
     expect rink.ann.delete("{rink.venue}/presets/{junior_id}").status() == 204
     expect shows(rink.press("begin-period"), junior_id, 2, 840_000)
@@ -108,7 +104,7 @@ test "naming the same preset changes nothing, and switching back gets its latest
     expect live.read_for(2s).is_empty()
 
     _ = switch_to(rink, junior_id)
-    save(rink, senior_id, Preset { ..senior, period_seconds: 600 })
+    rink.save(Preset { ..senior, period_seconds: 600 }, id: senior_id)
     expect shows(switch_to(rink, senior_id), senior_id, 2, 600_000)
     kill()
     start([])
@@ -169,10 +165,10 @@ test "a switch during a period waits for the break, even through a restart" {
     }
 
     expect switched.text_at("pending_preset.id") == junior_id
-    save(rink, junior_id, Preset { ..junior, period_seconds: 840 })
+    rink.save(Preset { ..junior, period_seconds: 840 }, id: junior_id)
 
     // This would cut the game short if it still reached it.
-    save(rink, senior_id, Preset { ..senior, periods: 1, break_seconds: [] })
+    rink.save(Preset { ..senior, periods: 1, break_seconds: [] }, id: senior_id)
     kill()
     start([])
     expect shows(rink.look(), senior_id, 1, 1_200_000)
@@ -191,7 +187,7 @@ test "switching back within the period leaves nothing waiting, unless its preset
     expect switch_to(rink, senior_id).json_at("pending_preset") == "null"
 
     _ = switch_to(rink, junior_id, confirmed)
-    save(rink, senior_id, Preset { ..senior, period_seconds: 600 })
+    rink.save(Preset { ..senior, period_seconds: 600 }, id: senior_id)
     back = switch_to(rink, senior_id)
     expect shows(back, senior_id, 1, 1_200_000)
     expect back.text_at("pending_preset.id") == senior_id
@@ -243,7 +239,7 @@ test "naming a reopened game's own preset doesn't fetch an edit that it missed" 
     (rink, senior_id, _) = rink_with_both()
     rink.play_periods(3)
     _ = rink.score("home")
-    save(rink, senior_id, junior)
+    rink.save(junior, id: senior_id)
     _ = rink.set_clock(3, 4000)
     same = switch_to(rink, senior_id)
     expect shows(same, senior_id, 1, 1_200_000) and same.json_at("pending_preset") == "null"
@@ -344,7 +340,7 @@ test "a draw shows the preset that gave it no overtime, for as long as it's fini
       expect board.json_at("game.{field}") == drawn.json_at(field)
     }
 
-    save(rink, junior_id, senior)
+    rink.save(senior, id: junior_id)
     expect rink.look().json_at("deciding_preset") == drawn.json_at("deciding_preset")
     expect rink.set_clock(3, 12_000).json_at("deciding_preset") == "null"
   })
@@ -391,7 +387,7 @@ test "when a switch, an edit and a period's start arrive together, none of them 
       tasks.all(
         () => rink.press("begin-period"),
         () => switch_to(rink, junior_id, confirmed),
-        () => save(rink, junior_id, Preset { ..junior, period_seconds: 840 }),
+        () => rink.save(Preset { ..junior, period_seconds: 840 }, id: junior_id),
       )
     })
 

@@ -1,7 +1,8 @@
+import json
 import server/scenarios { Reply, TestClient, as_user, run_command, start }
 import ./samples { hockey, soccer }
 import ./scenes {
-  add_operator, add_preset, add_venue, mailed_code, open_rink, save_preset, mail_join_code, sign_up,
+  add_operator, add_preset, add_venue, mailed_code, open_rink, receive_mail, sign_up,
   sign_up_abroad, try_joining, with_server,
 }
 
@@ -23,7 +24,8 @@ test "only the listed accounts create venues, and anyone can be added to one" {
     expect post_venue(cy).status() == 201
 
     expect add_operator(ann, venue, "bob").status() == 201
-    expect save_preset(bob, venue, add_preset(bob, venue, hockey), soccer).status() == 200
+    id = add_preset(bob, venue, hockey)
+    expect bob.put("{venue}/presets/{id}", json.encode(soccer)).status() == 200
     expect is_refused(post_venue(bob))
   })
 }
@@ -51,7 +53,7 @@ test "a stranger at a look-alike domain can't create a venue, or be added as an 
     expect add_operator(bo, venue, "Q@οδοσ.gr").status() == 201
 
     // The library takes the two addresses for one name, so they can't both have accounts.
-    (code, _) = mail_join_code("q@οδος.gr")
+    code = receive_mail("/join-code", "q@οδος.gr").code
     expect try_joining("q@οδος.gr", code).status() == 409
   })
 }
@@ -59,7 +61,7 @@ test "a stranger at a look-alike domain can't create a venue, or be added as an 
 test "a listed address with a final sigma creates venues, and nobody else can join under it" {
   with_server(() => {
     start([greek_and_german])
-    (strangers_code, _) = mail_join_code("q@οδοσ.gr")
+    strangers_code = receive_mail("/join-code", "q@οδοσ.gr").code
     expect try_joining("q@οδος.gr", strangers_code).status() == 403
     (owner, _) = sign_up_abroad("q@οδος.gr")
     expect post_venue(owner).status() == 201

@@ -5,8 +5,8 @@ import server/scenarios
 import server/two_worlds
 import ./samples { hockey, soccer }
 import ./scenes {
-  add_game, add_preset, add_venue, as_display, confirmed, open_rink, register_display, sign_up,
-  with_server,
+  add_game, add_preset, add_venue, as_display, choice_of, confirmed, open_rink, register_display,
+  sign_up, with_server,
 }
 
 with scenarios
@@ -33,7 +33,7 @@ test "no outsider can tell what has happened at a venue, even from a refusal or 
     })
 
     // two_worlds doesn't find these requests by itself.
-    choice = json.object().put("preset_id", added.text_at("id")).finish()
+    choice = choice_of(added.text_at("id"))
     for outsider in outsiders {
       _ = outsider.put("{rink.game}/score", `{"home":1,"away":1}`)
       _ = outsider.put("{rink.game}/clock", `{"period":1,"clock_ms":1000}`)

@@ -1,7 +1,7 @@
 import tasks
 import server/scenarios { Reply, kill, move_clock, start }
 import ./preset { Overtime, Preset }
-import ./samples
+import ./samples { senior, soccer }
 import ./scenes {
   Rink, add_game, add_operator, add_venue, as_of, is_refused, is_told, listen, open_rink, post_game,
   sign_up, with_server,
@@ -9,19 +9,20 @@ import ./scenes {
 
 with scenarios
 
-const hockey: Preset = Preset { ..samples.hockey, break_seconds: [600, 600] }
-const football: Preset = Preset { ..samples.soccer, name: "Football", period_seconds: 2700 }
+const football: Preset = Preset { ..soccer, name: "Football", period_seconds: 2700 }
 
 // `period` is JSON.
-fn body(period: Str, clock_ms: Int) -> Text { "\{\"period\":{period},\"clock_ms\":{clock_ms}}" }
+fn clock_body(period: Str, clock_ms: Int) -> Text {
+  "\{\"period\":{period},\"clock_ms\":{clock_ms}}"
+}
 
 fn set_overtime(rink: Rink, clock_ms: Int) -> Reply {
-  rink.ann.put("{rink.game}/clock", body(`"overtime"`, clock_ms))
+  rink.ann.put("{rink.game}/clock", clock_body(`"overtime"`, clock_ms))
 }
 
 fn listed(rink: Rink) -> Reply { rink.ann.get("{rink.game}/clock-corrections") }
 
-fn shows(game: Reply, status: Str, clock_ms: Int) -> Bool {
+fn shows_clock(game: Reply, status: Str, clock_ms: Int) -> Bool {
   game.text_at("status") == status and game.int_at("period.clock_ms") == clock_ms
 }
 
@@ -33,7 +34,7 @@ fn counted_down(ms: Int, earlier: Reply, later: Reply) -> Int {
 
 // Period 1 is stopped after about 100 seconds.
 fn stopped_rink() -> Rink {
-  rink = open_rink(hockey)
+  rink = open_rink(senior)
   _ = rink.press("begin-period")
   move_clock(100s)
   _ = rink.press("stop-clock")
@@ -46,17 +47,17 @@ test "a stopped clock stays where it's set, and a running one runs on from there
     stopped_at = rink.look().int_at("period.clock_ms")
     live = listen(rink.add_display())
     first = rink.set_clock(1, 1_112_000)
-    expect shows(first, "stopped", 1_112_000) and is_told(live)
+    expect shows_clock(first, "stopped", 1_112_000) and is_told(live)
     move_clock(1m)
-    expect shows(rink.look(), "stopped", 1_112_000)
+    expect shows_clock(rink.look(), "stopped", 1_112_000)
 
     started = rink.press("start-clock")
     move_clock(10s)
     second = rink.set_clock(1, 500_000)
-    expect shows(second, "running", 500_000)
+    expect shows_clock(second, "running", 500_000)
     move_clock(5s)
     later = rink.look()
-    expect shows(later, "running", counted_down(500_000, second, later))
+    expect shows_clock(later, "running", counted_down(500_000, second, later))
 
     items = [
       (stopped_at, 1_112_000, first),
@@ -73,9 +74,9 @@ test "a stopped clock stays where it's set, and a running one runs on from there
 test "the clock is read by the period's own rules, and a waiting edit takes effect at its end" {
   with_server(() => {
     rink = stopped_rink()
-    rink.save(Preset { ..hockey, period_seconds: 600, direction: :up })
+    rink.save(Preset { ..senior, period_seconds: 600, direction: :up })
     corrected = rink.set_clock(1, 900_000)
-    expect shows(corrected, "stopped", 900_000)
+    expect shows_clock(corrected, "stopped", 900_000)
     expect corrected.int_at("period.length_ms") == 1_200_000
     expect corrected.int_at("preset.version") == 1
 
@@ -85,7 +86,7 @@ test "the clock is read by the period's own rules, and a waiting edit takes effe
     expect is_refused(rink.set_clock(2, 1_200_001), "wrong_period")
 
     ended = rink.set_clock(1, 0)
-    expect shows(ended, "on_break", 0) and ended.int_at("period.number") == 2
+    expect shows_clock(ended, "on_break", 0) and ended.int_at("period.number") == 2
     expect ended.int_at("preset.version") == 2 and ended.int_at("period.length_ms") == 600_000
     expect ended.int_at("break_left_ms") == 600_000
     expect listed(rink).int_at("items.size") == 2
@@ -94,11 +95,11 @@ test "the clock is read by the period's own rules, and a waiting edit takes effe
 
 test "a period that's reopened in the break has its own version, and then a whole break" {
   with_server(() => {
-    rink = open_rink(hockey)
+    rink = open_rink(senior)
     display = rink.add_display()
     began = rink.press("begin-period")
     move_clock(1300s)
-    rink.save(Preset { ..hockey, period_seconds: 900 })
+    rink.save(Preset { ..senior, period_seconds: 900 })
     live = listen(display)
     unchanged = rink.set_clock(1, 0)
     expect unchanged.int_at("break_left_ms") == counted_down(1_800_000, began, unchanged)
@@ -124,14 +125,15 @@ test "a period that's reopened in the break has its own version, and then a whol
 
 test "a finished game that's given time back is decided afresh, without an edit saved meanwhile" {
   with_server(() => {
-    rink = open_rink(hockey)
+    rink = open_rink(senior)
     rink.play_periods(3)
     expect rink.correct(2, 1).text_at("status") == "finished"
     overtime = Overtime { seconds: 600, break_seconds: 60, sudden_death: true }
-    rink.save(Preset { ..hockey, overtime })
+    rink.save(Preset { ..senior, overtime })
 
     reopened = rink.set_clock(3, 4000)
-    expect shows(reopened, "stopped", 4000) and reopened.json_at("score") == `{"home":2,"away":1}`
+    expect shows_clock(reopened, "stopped", 4000)
+      and reopened.json_at("score") == `{"home":2,"away":1}`
     expect reopened.int_at("preset.version") == 1 and reopened.json_at("pending_preset") == "null"
 
     _ = rink.press("start-clock")
@@ -147,7 +149,7 @@ test "a finished game that's given time back is decided afresh, without an edit 
 
 test "sudden death's clock can be set only while the score is level" {
   with_server(() => {
-    rink = open_rink(hockey)
+    rink = open_rink(senior)
     rink.play_periods(3)
     _ = rink.correct(2, 2)
     _ = rink.press("begin-period")
@@ -156,20 +158,20 @@ test "sudden death's clock can be set only while the score is level" {
     expect is_refused(set_overtime(rink, 270_000), "game_over")
 
     _ = rink.correct(2, 2)
-    expect shows(set_overtime(rink, 270_000), "stopped", 270_000)
-    expect sign_up("bo").put("{rink.game}/clock", body(`"overtime"`, 0)).status() == 404
+    expect shows_clock(set_overtime(rink, 270_000), "stopped", 270_000)
+    expect sign_up("bo").put("{rink.game}/clock", clock_body(`"overtime"`, 0)).status() == 404
     expect listed(rink).int_at("items.0.from_ms") == won_at
     expect listed(rink).json_at("items.0.period") == `"overtime"`
 
     drawn = set_overtime(rink, 0)
-    expect shows(drawn, "finished", 0) and drawn.json_at("score") == `{"home":2,"away":2}`
-    expect shows(rink.correct(2, 2), "finished", 0)
-    expect shows(set_overtime(rink, 2000), "stopped", 2000)
+    expect shows_clock(drawn, "finished", 0) and drawn.json_at("score") == `{"home":2,"away":2}`
+    expect shows_clock(rink.correct(2, 2), "finished", 0)
+    expect shows_clock(set_overtime(rink, 2000), "stopped", 2000)
 
     started = rink.press("start-clock")
     move_clock(1s)
     result = rink.score("away")
-    expect shows(result, "finished", counted_down(2000, started, result))
+    expect shows_clock(result, "finished", counted_down(2000, started, result))
     expect result.json_at("score") == `{"home":2,"away":3}`
   })
 }
@@ -180,10 +182,10 @@ test "a clock that counts up ends at its length, and a reopened game can't be re
     rink.play_periods(1)
     _ = rink.press("begin-period")
     _ = rink.score("home")
-    expect shows(rink.set_clock(2, 2_700_000), "finished", 2_700_000)
+    expect shows_clock(rink.set_clock(2, 2_700_000), "finished", 2_700_000)
 
     reopened = rink.set_clock(2, 0)
-    expect shows(reopened, "stopped", 0) and reopened.int_at("period.number") == 2
+    expect shows_clock(reopened, "stopped", 0) and reopened.int_at("period.number") == 2
     expect listed(rink).int_at("items.1.from_ms") == 2_700_000
     expect listed(rink).int_at("items.1.to_ms") == 0
     expect is_refused(post_game(rink.ann, rink.venue, rink.preset_id), "game_not_over")
@@ -192,7 +194,7 @@ test "a clock that counts up ends at its length, and a reopened game can't be re
 
 test "a game's list is for its own operators, and lasts until the game is deleted" {
   with_server(() => {
-    rink = open_rink(hockey)
+    rink = open_rink(senior)
     expect is_refused(rink.set_clock(1, 1000), "not_started")
     _ = rink.press("begin-period")
     expect rink.set_clock(1, 60_000).status() == 200
@@ -209,7 +211,7 @@ test "a game's list is for its own operators, and lasts until the game is delete
     _ = add_venue(bo, "Gym")
     for (outsider, status) in [(rink.add_display(), 401), (bo, 404)] {
       for game in [rink.game, next.game] {
-        expect outsider.put("{game}/clock", body("1", 1000)).status() == status
+        expect outsider.put("{game}/clock", clock_body("1", 1000)).status() == status
         expect outsider.get("{game}/clock-corrections").status() == status
       }
     }
@@ -225,22 +227,23 @@ test "a correction is listed once, and names its operator even after they've lef
     bob = sign_up("bob").with_header("idempotency-key", "the-first-correction")
     bobs_id = add_operator(rink.ann, rink.venue, "bob").text_at("id")
     for _ in 0..2 {
-      expect bob.put("{rink.game}/clock", body("1", 60_000)).status() == 200
+      expect bob.put("{rink.game}/clock", clock_body("1", 60_000)).status() == 200
     }
 
     expect rink.ann.delete("{rink.venue}/operators/{bobs_id}").status() == 204
 
     kill()
     start([])
-    expect shows(rink.look(), "stopped", 60_000) and listed(rink).int_at("items.size") == 1
+    expect shows_clock(rink.look(), "stopped", 60_000) and listed(rink).int_at("items.size") == 1
     expect listed(rink).text_at("items.0.by_name") == "bob@example.com"
   })
 }
 
 test "a malformed request gets 400, before any other refusal" {
   with_server(() => {
-    rink = open_rink(hockey)
-    bad_periods = ["0", "101", "1.5", `"1"`, `"Overtime"`, "null"].map(period => body(period, 1000))
+    rink = open_rink(senior)
+    bad_periods =
+      ["0", "101", "1.5", `"1"`, `"Overtime"`, "null"].map(period => clock_body(period, 1000))
     bad_clocks = ["-1", "0.5", `"1"`, "null"].map(ms => "\{\"period\":1,\"clock_ms\":{ms}}")
     for bad in bad_periods + bad_clocks + [`{"period":1}`, `{"clock_ms":1000}`] {
       expect rink.ann.put("{rink.game}/clock", bad).status() == 400
@@ -263,20 +266,20 @@ test "corrections that arrive together are listed in the order that they moved t
       clock = list.int_at("items.{i}.to_ms")
     }
 
-    expect shows(rink.look(), "stopped", clock)
+    expect shows_clock(rink.look(), "stopped", clock)
   })
 }
 
 test "a period is either reopened or followed by the next, even if both are asked for at once" {
   with_server(() => {
-    rink = open_rink(hockey)
+    rink = open_rink(senior)
     rink.play_periods(1)
     (corrected, began) = simulate(only: [], () => {
       tasks.all(() => rink.set_clock(1, 12_000), () => rink.press("begin-period"))
     })
 
     if corrected.status() == 200 {
-      expect is_refused(began, "period_in_progress") and shows(rink.look(), "stopped", 12_000)
+      expect is_refused(began, "period_in_progress") and shows_clock(rink.look(), "stopped", 12_000)
     } else {
       expect is_refused(corrected, "wrong_period") and listed(rink).int_at("items.size") == 0
       expect rink.look().int_at("period.number") == 2
@@ -291,7 +294,7 @@ test "whatever fails while the clock is set, it jumps exactly if the jump is lis
     reply = simulate(() => rink.set_clock(1, 12_000))
     count = listed(rink).int_at("items.size")
     expect count <= 1
-      and shows(rink.look(), "stopped", if count == 1 { 12_000 } else { stopped_at })
+      and shows_clock(rink.look(), "stopped", if count == 1 { 12_000 } else { stopped_at })
     if reply.end is :status(200) { expect count == 1 }
   })
 }
@@ -308,7 +311,7 @@ test "a game has room for 1,000 corrections, even if two are sent for its last p
     // The other refusals come first, and what wouldn't be listed is still accepted.
     expect is_refused(rink.set_clock(1, 1_200_001), "clock_out_of_range")
     expect is_refused(rink.set_clock(1, 0), "too_many_corrections")
-    expect shows(rink.look(), "stopped", 1_000)
+    expect shows_clock(rink.look(), "stopped", 1_000)
     _ = rink.press("start-clock")
     move_clock(1s)
     expect rink.set_clock(1, 0).text_at("status") == "on_break"

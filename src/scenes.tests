@@ -98,8 +98,11 @@ pub fn add_preset(operator: TestClient, venue: Str, preset: Preset) -> Text {
   operator.post("{venue}/presets", json.encode(preset)).text_at("id")
 }
 
+// The body of a request that makes a game by this preset, or switches one to it.
+pub fn choice_of(preset_id: Str) -> Text { json.object().put("preset_id", preset_id).finish() }
+
 pub fn post_game(operator: TestClient, venue: Str, preset_id: Str) -> Reply {
-  operator.post("{venue}/games", json.object().put("preset_id", preset_id).finish())
+  operator.post("{venue}/games", choice_of(preset_id))
 }
 
 // Returns the new game's path.

@@ -4,7 +4,7 @@ import server/scenarios { Reply, kill, move_clock, start }
 import ./preset { Preset }
 import ./samples { junior, senior }
 import ./scenes {
-  Rink, add_game, add_preset, add_venue, as_of, confirmed, is_refused, is_told, listen,
+  Rink, add_game, add_preset, add_venue, as_of, choice_of, confirmed, is_refused, is_told, listen,
   rink_with_both, sign_up, with_server,
 }
 
@@ -18,13 +18,11 @@ const halves: Preset = Preset {
   break_seconds: [600],
 }
 
-fn body(preset_id: Str) -> Text { json.object().put("preset_id", preset_id).finish() }
-
 fn switch_to(rink: Rink, preset_id: Str, query: Str = "") -> Reply {
-  rink.ann.put("{rink.game}/preset{query}", body(preset_id))
+  rink.ann.put("{rink.game}/preset{query}", choice_of(preset_id))
 }
 
-fn shows(game: Reply, preset_id: Str, version: Int, length_ms: Int) -> Bool {
+fn shows_preset(game: Reply, preset_id: Str, version: Int, length_ms: Int) -> Bool {
   game.text_at("preset.id") == preset_id
     and game.int_at("preset.version") == version
     and game.int_at("period.length_ms") == length_ms
@@ -37,7 +35,8 @@ test "a switch before the first period takes effect at once, and displays are to
     live = listen(rink.add_display())
     switched = switch_to(rink, junior_id)
     expect switched.status() == 200 and "{rink.venue}/games/{switched.text_at("id")}" == rink.game
-    expect switched.text_at("status") == "not_started" and shows(switched, junior_id, 1, 900_000)
+    expect switched.text_at("status") == "not_started"
+      and shows_preset(switched, junior_id, 1, 900_000)
     expect switched.int_at("period.clock_ms") == 0 and is_told(live)
 
     board = rink.add_display().get("/board")
@@ -61,7 +60,7 @@ test "a game that's switched in a break keeps its score, its periods and its cor
     switched = switch_to(rink, junior_id, confirmed)
     expect switched.text_at("status") == "on_break" and switched.int_at("period.number") == 2
     expect switched.json_at("score") == `{"home":2,"away":1}`
-    expect shows(switched, junior_id, 2, 900_000)
+    expect shows_preset(switched, junior_id, 2, 900_000)
 
     // A scene's calls take a few simulated milliseconds each, so this is just under 200 seconds.
     expect switched.int_at("break_left_ms") == (300s - (as_of(switched) - as_of(ended))).ms()
@@ -87,11 +86,11 @@ test "edits of the new preset reach the game, and those of the old one don't" {
     rink.play_periods(1)
     _ = switch_to(rink, junior_id, confirmed)
     rink.save(Preset { ..senior, period_seconds: 600 }, id: senior_id)
-    expect shows(rink.look(), junior_id, 1, 900_000)
+    expect shows_preset(rink.look(), junior_id, 1, 900_000)
     rink.save(Preset { ..junior, period_seconds: 840 }, id: junior_id)
-    expect shows(rink.look(), junior_id, 2, 840_000)
+    expect shows_preset(rink.look(), junior_id, 2, 840_000)
     expect rink.ann.delete("{rink.venue}/presets/{junior_id}").status() == 204
-    expect shows(rink.press("begin-period"), junior_id, 2, 840_000)
+    expect shows_preset(rink.press("begin-period"), junior_id, 2, 840_000)
     expect switch_to(rink, junior_id).status() == 404
   })
 }
@@ -100,15 +99,15 @@ test "naming the same preset changes nothing, and switching back gets its latest
   with_server(() => {
     (rink, senior_id, junior_id) = rink_with_both()
     live = listen(rink.add_display())
-    expect shows(switch_to(rink, senior_id), senior_id, 1, 1_200_000)
+    expect shows_preset(switch_to(rink, senior_id), senior_id, 1, 1_200_000)
     expect live.read_for(2s).is_empty()
 
     _ = switch_to(rink, junior_id)
     rink.save(Preset { ..senior, period_seconds: 600 }, id: senior_id)
-    expect shows(switch_to(rink, senior_id), senior_id, 2, 600_000)
+    expect shows_preset(switch_to(rink, senior_id), senior_id, 2, 600_000)
     kill()
     start([])
-    expect shows(rink.look(), senior_id, 2, 600_000)
+    expect shows_preset(rink.look(), senior_id, 2, 600_000)
   })
 }
 
@@ -127,9 +126,9 @@ test "only a venue's operators can switch its game, and only to a preset in its 
 
     bo = sign_up("bo")
     _ = add_venue(bo, "Gym")
-    expect rink.add_display().put(path, body(junior_id)).status() == 401
-    expect bo.put(path, body(junior_id)).status() == 404
-    expect shows(rink.look(), senior_id, 1, 1_200_000)
+    expect rink.add_display().put(path, choice_of(junior_id)).status() == 401
+    expect bo.put(path, choice_of(junior_id)).status() == 404
+    expect shows_preset(rink.look(), senior_id, 1, 1_200_000)
   })
 }
 
@@ -171,11 +170,12 @@ test "a switch during a period waits for the break, even through a restart" {
     rink.save(Preset { ..senior, periods: 1, break_seconds: [] }, id: senior_id)
     kill()
     start([])
-    expect shows(rink.look(), senior_id, 1, 1_200_000)
+    expect shows_preset(rink.look(), senior_id, 1, 1_200_000)
     expect rink.look().int_at("pending_preset.rules.period_seconds") == 840
 
     at_break = rink.set_clock(1, 0)
-    expect shows(at_break, junior_id, 2, 840_000) and at_break.int_at("break_left_ms") == 300_000
+    expect shows_preset(at_break, junior_id, 2, 840_000)
+      and at_break.int_at("break_left_ms") == 300_000
   })
 }
 
@@ -189,7 +189,7 @@ test "switching back within the period leaves nothing waiting, unless its preset
     _ = switch_to(rink, junior_id, confirmed)
     rink.save(Preset { ..senior, period_seconds: 600 }, id: senior_id)
     back = switch_to(rink, senior_id)
-    expect shows(back, senior_id, 1, 1_200_000)
+    expect shows_preset(back, senior_id, 1, 1_200_000)
     expect back.text_at("pending_preset.id") == senior_id
     expect back.int_at("pending_preset.version") == 2
   })
@@ -227,10 +227,10 @@ test "a period that's reopened after a switch has the preset that it began with"
     rink.play_periods(1)
     _ = switch_to(rink, junior_id, confirmed)
     reopened = rink.set_clock(1, 1_000_000)
-    expect shows(reopened, senior_id, 1, 1_200_000)
+    expect shows_preset(reopened, senior_id, 1, 1_200_000)
     expect reopened.int_at("period.clock_ms") == 1_000_000
     expect reopened.text_at("pending_preset.id") == junior_id
-    expect shows(rink.set_clock(1, 0), junior_id, 1, 900_000)
+    expect shows_preset(rink.set_clock(1, 0), junior_id, 1, 900_000)
   })
 }
 
@@ -242,7 +242,7 @@ test "naming a reopened game's own preset doesn't fetch an edit that it missed" 
     rink.save(junior, id: senior_id)
     _ = rink.set_clock(3, 4000)
     same = switch_to(rink, senior_id)
-    expect shows(same, senior_id, 1, 1_200_000) and same.json_at("pending_preset") == "null"
+    expect shows_preset(same, senior_id, 1, 1_200_000) and same.json_at("pending_preset") == "null"
   })
 }
 
@@ -258,10 +258,11 @@ test "a switch that would end the game changes nothing until it's confirmed" {
     }
 
     expect switch_to(rink, short_id, "?cut_game_short=yes").status() == 400
-    expect shows(rink.look(), senior_id, 1, 1_200_000) and live.read_for(2s).is_empty()
+    expect shows_preset(rink.look(), senior_id, 1, 1_200_000) and live.read_for(2s).is_empty()
 
     finished = switch_to(rink, short_id, confirmed)
-    expect finished.text_at("status") == "finished" and shows(finished, senior_id, 1, 1_200_000)
+    expect finished.text_at("status") == "finished"
+      and shows_preset(finished, senior_id, 1, 1_200_000)
   })
 }
 
@@ -286,12 +287,12 @@ test "a switch or an edit that takes away a later period or the overtime needs c
     two_periods = Preset { ..senior, periods: 2, break_seconds: [600] }
     expect is_refused(rink.try_saving(two_periods), "cuts_game_short")
     expect rink.ann.get("{rink.venue}/presets/{senior_id}").int_at("version") == 1
-    expect shows(rink.look(), senior_id, 1, 1_200_000)
+    expect shows_preset(rink.look(), senior_id, 1, 1_200_000)
 
     switched = switch_to(rink, halves_id, confirmed)
     expect switched.text_at("status") == "on_break" and switched.int_at("period.number") == 2
-    expect shows(switched, halves_id, 1, 1_200_000)
-    expect shows(switch_to(rink, senior_id), senior_id, 1, 1_200_000)
+    expect shows_preset(switched, halves_id, 1, 1_200_000)
+    expect shows_preset(switch_to(rink, senior_id), senior_id, 1, 1_200_000)
   })
 }
 
@@ -299,7 +300,7 @@ test "cutting a game short is judged by its newest rules, from its first period 
   with_server(() => {
     (rink, senior_id, _) = rink_with_both()
     halves_id = add_preset(rink.ann, rink.venue, halves)
-    for id in [halves_id, senior_id] { expect shows(switch_to(rink, id), id, 1, 1_200_000) }
+    for id in [halves_id, senior_id] { expect shows_preset(switch_to(rink, id), id, 1, 1_200_000) }
 
     _ = rink.press("begin-period")
     four_periods = Preset { ..senior, periods: 4, break_seconds: [600, 600, 600] }
@@ -331,7 +332,7 @@ test "a draw shows the preset that gave it no overtime, for as long as it's fini
     expect switch_to(rink, junior_id, confirmed).json_at("deciding_preset") == "null"
     _ = rink.set_clock(3, 0)
     drawn = rink.correct(1, 1)
-    expect is_decided_by(drawn, junior_id, 1) and shows(drawn, senior_id, 1, 1_200_000)
+    expect is_decided_by(drawn, junior_id, 1) and shows_preset(drawn, senior_id, 1, 1_200_000)
     expect drawn.json_at("pending_preset") == "null"
     expect drawn.json_at("deciding_preset.rules") == json.encode(junior)
 
@@ -372,7 +373,7 @@ test "only a game that finished with no overtime played has a deciding preset" {
     _ = fourth.score("home")
     fourth.save(Preset { ..senior, periods: 2, break_seconds: [600] }, confirmed)
     expect is_decided_by(fourth.look(), senior_id, 2)
-    expect shows(fourth.look(), senior_id, 1, 1_200_000)
+    expect shows_preset(fourth.look(), senior_id, 1, 1_200_000)
 
     listed = first.ann.get("{first.venue}/games")
     expect listed.int_at("items.0.deciding_preset.version") == 2
@@ -393,7 +394,7 @@ test "when a switch, an edit and a period's start arrive together, none of them 
 
     expect rink.look().json_at("preset") == began.json_at("preset")
     move_clock(1h)
-    expect shows(rink.look(), junior_id, 2, 840_000)
+    expect shows_preset(rink.look(), junior_id, 2, 840_000)
   })
 }
 
@@ -405,7 +406,7 @@ test "whatever fails during a switch, the game has one preset or the other, and 
     reply = simulate(() => switch_to(rink, junior_id, confirmed))
     shown = rink.look()
     expect shown.json_at("score") == `{"home":2,"away":1}`
-    expect shows(shown, junior_id, 1, 900_000)
-      or (reply.end is not :status(200) and shows(shown, senior_id, 1, 1_200_000))
+    expect shows_preset(shown, junior_id, 1, 900_000)
+      or (reply.end is not :status(200) and shows_preset(shown, senior_id, 1, 1_200_000))
   })
 }

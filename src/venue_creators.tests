@@ -10,7 +10,7 @@ with scenarios
 
 fn post_venue(operator: TestClient) -> Reply { operator.post("/venues", `{"name":"Rink"}`) }
 
-fn is_refused(reply: Reply) -> Bool {
+fn is_not_a_creator(reply: Reply) -> Bool {
   reply.status() == 403 and reply.text_at("error") == "not_a_venue_creator"
 }
 
@@ -19,21 +19,21 @@ test "only the listed accounts create venues, and anyone can be added to one" {
     start(["VENUE_CREATORS=Ann@example.com, cy@example.com"])
     (ann, bob) = (sign_up("ann"), sign_up("bob"))
     venue = add_venue(ann)
-    expect is_refused(post_venue(bob)) and bob.get("/venues").int_at("items.size") == 0
+    expect is_not_a_creator(post_venue(bob)) and bob.get("/venues").int_at("items.size") == 0
     cy = as_user("cy").with_login(try_joining("CY", mailed_code("/join-code", "cy")))
     expect post_venue(cy).status() == 201
 
     expect add_operator(ann, venue, "bob").status() == 201
     id = add_preset(bob, venue, hockey)
     expect bob.put("{venue}/presets/{id}", json.encode(soccer)).status() == 200
-    expect is_refused(post_venue(bob))
+    expect is_not_a_creator(post_venue(bob))
   })
 }
 
 test "an address has to match whole" {
   with_server(() => {
     start(["VENUE_CREATORS= joann@example.com ,ann@example.com.au"])
-    for name in ["ann", "jo.ann", "joann+x"] { expect is_refused(post_venue(sign_up(name))) }
+    for name in ["ann", "jo.ann", "joann+x"] { expect is_not_a_creator(post_venue(sign_up(name))) }
     expect post_venue(sign_up("joann")).status() == 201
   })
 }
@@ -44,7 +44,7 @@ test "a stranger at a look-alike domain can't create a venue, or be added as an 
   with_server(() => {
     start([greek_and_german])
     (stranger, _) = sign_up_abroad("q@οδοσ.gr")
-    expect is_refused(post_venue(stranger))
+    expect is_not_a_creator(post_venue(stranger))
 
     (bo, _) = sign_up_abroad("Bo@MÜNCHEN.de")
     venue = add_venue(bo)
@@ -72,7 +72,7 @@ test "someone who is left off the list keeps the venues that they have" {
   with_server(() => {
     rink = open_rink(hockey)
     start(["VENUE_CREATORS=cy@example.com"])
-    expect is_refused(post_venue(rink.ann))
+    expect is_not_a_creator(post_venue(rink.ann))
     rink.save(soccer)
     expect rink.press("begin-period").status() == 200
   })

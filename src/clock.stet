@@ -6,10 +6,8 @@ import server/members { Members }
 import server/private_rows { Private }
 import server/verbs { Verbs }
 import ./access
-import ./game { ClockJump, Game }
-import ./game_rules
+import ./game_changes
 import ./game_view { GameView }
-import ./games
 import ./paging { Page, Wanted }
 import ./period { Stage }
 import ./preset { PeriodCount }
@@ -47,39 +45,20 @@ data NewClock is Json { period: PeriodName, clock_ms: ClockMs }
 fn set(caller: SignedIn<Text>, request: Request, venue: Str, id: Str, new: NewClock) -> Response {
   database.write(request, caller, (state, tx) => {
     viewer = access.writer_for(state, tx, venue)
-    var saved = games.game_to_change(state, viewer, id)
-    if apply(saved, new, tx.now) is some((game, jump)) {
+    var game = game_changes.game_to_change(state, viewer, id)
+    (stage, clock) = (new.period.stage(), Duration.from_ms(new.clock_ms))
+    if game_changes.apply_clock(game, stage, clock, tx.now) is some((changed, jump)) {
       place = state.corrections.count_under((venue, id))
       if place >= max_corrections_per_game { fail error.conflict(code: "too_many_corrections") }
 
-      saved = game
-      games.save_current(edit state, viewer, id, saved)
+      game = changed
+      game_changes.save_current(edit state, viewer, id, game)
       correction = ClockCorrection { jump, at: tx.now, by: tx.user_id }
       state.corrections.insert((venue, id, place), Private(venue, correction))
     }
 
-    http.json_of(200, GameView(id, saved, tx.now))
+    http.json_of(200, GameView(id, game, tx.now))
   })
-}
-
-fn apply(game: Game, new: NewClock, now: Moment) -> (Game, ClockJump)? {
-  // This is all that `State.rules` needs.
-  claim if succeeds and result is some((changed, jump)) {
-    is_true_jump(game, changed, jump, now)
-      and identical(changed.latest, game.latest)
-      and changed.phase is not :called_off
-      and game_rules.leaves_no_early_draw(game, changed)
-  }
-
-  game.with_clock(new.period.stage(), Duration.from_ms(new.clock_ms), now) catch refusal {
-    fail games.conflict_for(refusal)
-  }
-}
-
-// Unless this is opaque, the proofs of the other rules get lost in it.
-spec fn is_true_jump(before: Game, after: Game, jump: ClockJump, now: Moment) -> Bool {
-  opaque
-  game_rules.makes_jump(before, after, jump, now)
 }
 
 data CorrectionView is Json {

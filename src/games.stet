@@ -5,13 +5,12 @@ import json { Json }
 import server/http { Created, Reply, Request, Response, SignedIn }
 import server/private_rows { Private }
 import server/verbs { Verbs }
-import ./access { Viewer }
-import ./game { Action, Game, Points, PointsScored, Refusal, Score, Side }
-import ./game_rules
+import ./access
+import ./game { Action, Game, Points, PointsScored, Score, Side }
+import ./game_changes
 import ./game_view { GameView }
 import ./paging { Page, Wanted }
-import ./preset { Version }
-import ./state { database, State, Venue }
+import ./state { database }
 
 const max_games_per_venue = 10_000
 
@@ -55,7 +54,7 @@ data NewGame is Json { preset_id: Text }
 fn create(caller: SignedIn<Text>, request: Request, venue: Str, new: NewGame) -> Response {
   database.write(request, caller, (state, tx) => {
     viewer = access.writer_for(state, tx, venue)
-    saved = Game(viewer.preset(state, new.preset_id))
+    game = Game(viewer.preset(state, new.preset_id))
     if viewer.current_game(state) is some((previous_id, previous)) {
       ended = previous.at(tx.now)
       if not ended.is_over() { fail error.conflict(code: "game_not_over") }
@@ -69,9 +68,9 @@ fn create(caller: SignedIn<Text>, request: Request, venue: Str, new: NewGame) ->
     }
 
     id = tx.new_id()
-    state.games.insert((venue, id), Private(venue, saved))
-    set_current(edit state, viewer, id)
-    Created(GameView(id, saved, tx.now)).respond()
+    state.games.insert((venue, id), Private(venue, game))
+    game_changes.set_current(edit state, viewer, id)
+    Created(GameView(id, game, tx.now)).respond()
   })
 }
 
@@ -84,7 +83,7 @@ fn delete(caller: SignedIn<Text>, request: Request, venue: Str, id: Str) -> Resp
 
     state.games.remove((venue, id))
     _ = state.corrections.remove_range(:under((venue, id)))
-    if viewer.venue(state).current_game == id { set_current(edit state, viewer, none) }
+    if viewer.venue(state).current_game == id { game_changes.set_current(edit state, viewer, none) }
     http.empty(204)
   })
 }
@@ -137,84 +136,12 @@ fn call_off(caller: SignedIn<Text>, request: Request, venue: Str, id: Str) -> Re
   act(caller, request, venue, id, :call_off)
 }
 
-// Call this in the change that saves an edit of a preset, so that the current game gets it.
-pub fn pass_on_edit(
-  edit state: State,
-  viewer: Viewer,
-  version: Version,
-  now: Moment,
-  may_cut_short: Bool,
-) {
-  (id, current) = viewer.current_game(state) else return
-  if current.latest.preset_id != version.preset_id { return }
-  game = current.with_version(version, now, may_cut_short) catch refusal {
-    fail conflict_for(refusal)
-  }
-
-  save_current(edit state, viewer, id, game)
-}
-
 fn act(caller: SignedIn<Text>, request: Request, venue: Str, id: Str, action: Action) -> Response {
   database.write(request, caller, (state, tx) => {
     viewer = access.writer_for(state, tx, venue)
-    saved = play(game_to_change(state, viewer, id), action, tx.now)
-    save_current(edit state, viewer, id, saved)
-    http.json_of(200, GameView(id, saved, tx.now))
+    before = game_changes.game_to_change(state, viewer, id)
+    game = game_changes.apply_action(before, action, tx.now)
+    game_changes.save_current(edit state, viewer, id, game)
+    http.json_of(200, GameView(id, game, tx.now))
   })
-}
-
-pub fn game_to_change(state: State, viewer: Viewer, id: Str) -> Game {
-  saved = viewer.game(state, id)
-  if viewer.venue(state).current_game != id { fail error.conflict(code: "not_the_current_game") }
-  saved
-}
-
-fn play(game: Game, action: Action, now: Moment) -> Game {
-  // This is all that `State.rules` needs. Its proof gets lost among the claims of `Game.after`.
-  claim if succeeds { game_rules.gets_no_new_rules(game, result) }
-  claim if succeeds { game_rules.keeps_its_period(game, result, now) }
-  claim if succeeds { game_rules.moves_on_in_order(game, result, now) }
-  claim if succeeds { game_rules.keeps_its_last_rules(game, result, now) }
-  claim if succeeds { game_rules.leaves_no_early_draw(game, result) }
-
-  game.after(action, now) catch refusal { fail conflict_for(refusal) }
-}
-
-pub fn save_current(edit state: State, viewer: Viewer, id: Str, saved: Game) {
-  state.games.put((viewer.venue_id(), id), Private(viewer.venue_id(), saved))
-  venue = viewer.venue(state)
-  update_board(edit state, viewer, venue)
-
-  // `State.rules` needs to know that the game hasn't been replaced, and that displays are woken.
-  prove viewer.venue(state).current_game == venue.current_game
-  prove viewer.venue(state).board_revision > venue.board_revision
-}
-
-fn set_current(edit state: State, viewer: Viewer, current_game: Str?) {
-  venue = viewer.venue(state)
-  spec revision = venue.board_revision
-  update_board(edit state, viewer, Venue { ..venue, current_game })
-
-  // `State.rules` needs to know that displays are woken.
-  prove viewer.venue(state).board_revision > revision
-}
-
-// This wakes the venue's displays.
-fn update_board(edit state: State, viewer: Viewer, venue: Venue) {
-  updated = Venue { ..venue, board_revision: venue.board_revision + 1 }
-  state.venues.put(viewer.venue_id(), Private(viewer.venue_id(), updated))
-}
-
-pub fn conflict_for(refusal: Refusal) -> error.Error {
-  match refusal {
-    :not_started => error.conflict(code: "not_started")
-    :period_in_progress => error.conflict(code: "period_in_progress")
-    :no_period_in_progress => error.conflict(code: "no_period_in_progress")
-    :game_over => error.conflict(code: "game_over")
-    :score_too_high => error.conflict(code: "score_too_high")
-    :score_changed => error.conflict(code: "score_changed")
-    :cuts_game_short => error.conflict(code: "cuts_game_short")
-    :wrong_period => error.conflict(code: "wrong_period")
-    :clock_out_of_range => error.conflict(code: "clock_out_of_range")
-  }
 }

@@ -242,14 +242,14 @@ test "an edit needs no confirming unless its own game is in regulation" {
 test "an edit that's saved as a period begins is judged by the period that it finds" {
   with_server(() => {
     rink = open_rink(hockey)
-    (began, saved) = simulate(only: [], () => {
+    (began, edited) = simulate(only: [], () => {
       tasks.all(() => rink.press("begin-period"), () => rink.try_saving(two_periods))
     })
 
     if began.int_at("preset.version") == 1 {
-      expect is_cutting_short(saved) and rink.look().json_at("pending_preset") == "null"
+      expect is_cutting_short(edited) and rink.look().json_at("pending_preset") == "null"
     } else {
-      expect saved.status() == 200
+      expect edited.status() == 200
     }
   })
 }

@@ -4,7 +4,7 @@ import server/http { Created, Reply, Request, Response, SignedIn }
 import server/private_rows { Private }
 import server/verbs { Verbs }
 import ./access
-import ./games
+import ./game_changes { Confirmation }
 import ./paging { Page, Wanted }
 import ./preset { Preset, PresetView, SavedPreset, Version }
 import ./state { database }
@@ -54,18 +54,6 @@ fn create(caller: SignedIn<Text>, request: Request, venue: Str, preset: Preset) 
   })
 }
 
-// A Bool in a query would also accept words such as "yes" and "1".
-pub type Answer = yes | no
-
-pub Answer is http.Query {
-  yes as "true"
-  no as "false"
-}
-
-pub data Confirmation is http.Query { cut_game_short: Answer = :no }
-
-pub fn Confirmation.may_cut_short(self) -> Bool { @cut_game_short is :yes }
-
 fn save(
   caller: SignedIn<Text>,
   request: Request,
@@ -79,7 +67,7 @@ fn save(
     saved = SavedPreset { number: viewer.preset(state, id).number + 1, preset }
     state.presets.put((venue, id), Private(venue, saved))
     version = Version(id, saved)
-    games.pass_on_edit(edit state, viewer, version, tx.now, confirmation.may_cut_short())
+    game_changes.pass_on_edit(edit state, viewer, version, tx.now, confirmation.may_cut_short())
     http.json_of(200, PresetView(version))
   })
 }

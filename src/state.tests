@@ -20,7 +20,7 @@ fn is_allowed(user_id: Str, make_edit: fn(edit State)) -> Bool {
 
 const saved_preset = SavedPreset { number: 1, preset: hockey }
 const first_version = Version("1", saved_preset)
-const saved_game = Game(first_version)
+const new_game = Game(first_version)
 const operator = Operator { added_at: Moment.epoch() }
 
 fn venue_row(owner: Str) -> Private<Venue> { Private(owner, Venue { name: "A", creator: "ann" }) }
@@ -32,7 +32,7 @@ test "a row belongs to the venue that it's filed under" {
     "ann",
     state => state.presets.put(("rink", "1"), Private("gym", saved_preset)),
   )
-  expect not is_allowed("ann", state => state.games.put(("rink", "1"), Private("gym", saved_game)))
+  expect not is_allowed("ann", state => state.games.put(("rink", "1"), Private("gym", new_game)))
 }
 
 test "only a venue's operators can change it" {
@@ -42,7 +42,7 @@ test "only a venue's operators can change it" {
   expect is_allowed(user, state => state.operators.put(("rink", "bo"), operator)) == is_operator
   preset = Private("rink", saved_preset)
   expect is_allowed(user, state => state.presets.put(("rink", "2"), preset)) == is_operator
-  game = Private("rink", saved_game)
+  game = Private("rink", new_game)
   expect is_allowed(user, state => state.games.put(("rink", "1"), game)) == is_operator
 }
 

@@ -40,7 +40,10 @@ pub type Refusal =
 
 // A stored game doesn't notice that its period has run out, so look at it through `at`.
 pub type Game {
-  pub readonly latest: Version,  // what the next period will be played by, until the game is over
+  // The rules that it was last given, which its next period will be played by. Once it has
+  // finished, they decide whether a correction makes it go on, and after regulation they're shown
+  // as its deciding preset. Once it's called off, they're the rules that were then in force.
+  pub readonly latest: Version,
   pub readonly phase: Phase = :not_started,
   pub readonly score: Score = Score {},
   is_called_off_unplayed: Bool = false,  // before its first period. Older data doesn't say.

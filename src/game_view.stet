@@ -18,7 +18,7 @@ pub data GameView {
   period: PeriodView?,
   break_left_ms: Int?,
   preset: PresetView,
-  pending_preset: PresetView?,   // an edit that's waiting for this period to end
+  pending_preset: PresetView?,   // an edit or a switch that's waiting for this period to end
   deciding_preset: PresetView?,  // the one by which nothing follows, if it finished in regulation
   as_of: Moment,
 }
@@ -49,7 +49,7 @@ pub fn GameView.new(id: Str, stored: Game, now: Moment) -> GameView {
     :called_off => is_view_of(result.preset, stored.latest)
   }
 
-  // An edit is shown as pending for just as long as it waits.
+  // An edit or a switch is shown as pending for just as long as it waits.
   claim if current.phase is :playing(period) and period.version != stored.latest {
     result.pending_preset is some(pending) and is_view_of(pending, stored.latest)
   } else {
@@ -88,7 +88,7 @@ pub fn GameView.new(id: Str, stored: Game, now: Moment) -> GameView {
     period: period.map(it => PeriodView(it, now)),
     break_left_ms: game.break_left(now)?.ms(),
     preset: PresetView(period?.version else game.latest),
-    pending_preset: if has_pending_edit(game) { PresetView(game.latest) } else { none },
+    pending_preset: if has_pending_version(game) { PresetView(game.latest) } else { none },
     deciding_preset: if has_finished_in_regulation(game) { PresetView(game.latest) } else { none },
     as_of: now,
   }
@@ -137,7 +137,7 @@ fn PeriodView.new(period: Period, now: Moment) -> PeriodView {
   }
 }
 
-fn has_pending_edit(game: Game) -> Bool {
+fn has_pending_version(game: Game) -> Bool {
   game.phase is :playing(period) and period.version != game.latest
 }
 
@@ -164,20 +164,20 @@ fn status_of(game: Game) -> Status {
   }
 }
 
-// Whatever is saved during a period, the scoreboard goes on showing the same clock and rules for as
-// long as that period would have lasted, and the period then ends.
-pub proof fn edit_spares_the_period(game: Game, saved: Version, now: Moment, later: Moment) {
+// Whatever an edit or a switch gives a game during a period, the scoreboard goes on showing the
+// same clock and rules for as long as that period would have lasted, and the period then ends.
+pub proof fn new_rules_spare_the_period(game: Game, given: Version, now: Moment, later: Moment) {
   require game.at(now).phase is :playing(_)
 
-  spec edited = game.with_version(saved, now, may_cut_short: true)
-  spec (shown, unedited) = (GameView("", edited, later), GameView("", game, later))
-  claim (edited.at(later).phase is :playing(_)) == (game.at(later).phase is :playing(_))
+  spec changed = game.with_version(given, now, may_cut_short: true)
+  spec (shown, unchanged) = (GameView("", changed, later), GameView("", game, later))
+  claim (changed.at(later).phase is :playing(_)) == (game.at(later).phase is :playing(_))
   claim if game.at(later).phase is :playing(_) {
-    shown.status == unedited.status
-      and shown.period == unedited.period
-      and shown.preset == unedited.preset
+    shown.status == unchanged.status
+      and shown.period == unchanged.period
+      and shown.preset == unchanged.preset
   }
 
-  // At the break, it shows the edit's rules.
-  claim if shown.status is :on_break { shown.preset.rules == saved.preset }
+  // At the break, it shows the new rules.
+  claim if shown.status is :on_break { shown.preset.rules == given.preset }
 }

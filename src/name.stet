@@ -1,3 +1,3 @@
-// What people call a venue or a preset.
+// What people call a venue, a preset or a display.
 pub type Name = Text
   where not it.is_blank() and it.char_count() <= 100, "must have 1 to 100 characters"

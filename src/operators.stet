@@ -51,6 +51,9 @@ fn remove(caller: SignedIn<Text>, request: Request, venue: Str, id: Str) -> Resp
     if not state.operators.has((venue, id)) { fail error.not_found() }
     if state.operators.count_under(venue) == 1 { fail error.conflict(code: "last_operator") }
     state.operators.remove((venue, id))
+
+    // Otherwise, repeating an earlier write's Idempotency-Key would still get them its stored
+    // reply, which shows the venue's data.
     tx.withhold_stored_responses(id)
     http.empty(204)
   })

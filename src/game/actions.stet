@@ -1,4 +1,4 @@
-// What an operator does to run a game: its periods, its clock's buttons and its score.
+// The actions with which an operator runs a game. scoring.stet has the two that change the score.
 part of game
 
 pub type Action =

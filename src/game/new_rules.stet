@@ -1,10 +1,11 @@
 // How a game gets new rules, from an edit of its preset or a switch to another.
 part of game
 
-// The game once an edit of its preset has been saved. During a period the edit only waits in
-// `latest`. During a break it takes effect, and so may end the game by removing what was to follow.
-// A game that's over keeps its rules, which also decide whether a correction leads to overtime.
-// Pass `may_cut_short` only if the operator has confirmed that.
+// The game once it has been given this version, by an edit of its preset or a switch to another.
+// During a period the version only waits in `latest`. During a break it takes effect, and so may
+// end the game by removing what was to follow. A game that's over keeps its rules, which also
+// decide whether a correction leads to overtime. Pass `may_cut_short` only if the operator has
+// confirmed.
 pub fn Game.with_version(
   self,
   take version: Version,
@@ -23,7 +24,7 @@ pub fn Game.with_version(
   // So without that, a game under way never loses a period or its overtime.
   claim if succeeds and not may_cut_short { result.has_all_to_come_of(before) }
 
-  // Nor does an edit end it, at once or when the period runs out.
+  // Nor does the new version end it, at once or when the period runs out.
   claim if succeeds and not may_cut_short {
     every later: Moment {
       if result.at(later).is_over() { before.at(later).is_over() }
@@ -35,7 +36,7 @@ pub fn Game.with_version(
     if before.is_over() { result == before } else { result.latest == version }
   }
 
-  // An edit doesn't touch the period in progress, begin one, or restart a game that's over.
+  // It doesn't touch the period in progress, begin one, or restart a game that's over.
   claim if succeeds {
     if before.phase is :on_break(last) {
       result.phase == :on_break(last) or result.phase == :finished(last)
@@ -105,7 +106,7 @@ pub fn Game.switched_to(self, version: Version, now: Moment, may_cut_short: Bool
 }
 
 // The score may yet change, so it plays no part in this.
-fn Game.is_cut_short_by(self, edited: Preset) -> Bool {
+fn Game.is_cut_short_by(self, given: Preset) -> Bool {
   stage = match @phase {
     :playing(period) => period.stage
     :on_break(last) => last.period.stage
@@ -114,6 +115,5 @@ fn Game.is_cut_short_by(self, edited: Preset) -> Bool {
 
   :regulation(number) = stage else return false
   was = @latest.preset
-  max(number, edited.periods) < was.periods
-    or (was.overtime is not none and edited.overtime is none)
+  max(number, given.periods) < was.periods or (was.overtime is not none and given.overtime is none)
 }

@@ -36,7 +36,7 @@ pub fn Game.with_clock(self, stage: Stage, clock: Duration, now: Moment) -> (Gam
   }
 
   // It shows exactly that value, by the version that it began with, and the jump says so. The
-  // score stays as it was, and so does an edit that had reached the game.
+  // score stays as it was, and so does an edit or a switch that had reached the game.
   claim if succeeds and result is some((game, jump)) {
     before.last_period() is some(period)
       and game.last_period() is some(set)

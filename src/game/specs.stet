@@ -36,10 +36,11 @@ spec fn Game.period_reached(self) -> Int? {
   }
 }
 
-// An edit leaves fewer regulation periods still to begin, or takes away the overtime.
-spec fn cuts_short(reached: Int, was: Preset, edited: Preset) -> Bool {
-  max(edited.periods - reached, 0) < max(was.periods - reached, 0)
-    or (was.overtime is not none and edited.overtime is none)
+// The rules that an edit or a switch gives a game leave it fewer regulation periods still to begin,
+// or take away its overtime.
+spec fn cuts_short(reached: Int, was: Preset, given: Preset) -> Bool {
+  max(given.periods - reached, 0) < max(was.periods - reached, 0)
+    or (was.overtime is not none and given.overtime is none)
 }
 
 // Whichever period ends from here on, and whatever the score is then, this game goes on if `was`

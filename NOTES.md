@@ -32,11 +32,7 @@ None.
 
 ## Other rules
 
-### Playing and scoring
-- A venue runs one game at a time, so a building with two rinks is two venues.
-- A period ends by itself when its time runs out. The next begins only when an operator says so,
-  however much of the break is left.
-- A game has at most one overtime. If that ends level too, the game is a draw.
+### Scoring
 - Points can be added during a break, for a score on the horn. Once the game has finished, only a
   correction of the score or the clock is accepted. A score that leaves regulation level gives the
   game its overtime.

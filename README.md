@@ -1,13 +1,148 @@
 # Scoreboard Preset Library
 
-An HTTP service in which volunteer operators keep sport presets for their venue, and run games by
-them. Each scoreboard display has its own key, fetches the current game, and is told as soon as it
-changes. An edit that's saved during a period takes effect at the next break.
+This is an HTTP service for the volunteers who run a sports club's scoreboards. They keep a library
+of presets for their venue, and run games by them. A preset gives a sport's periods, its breaks, the
+direction of its clock and its overtime.
 
-## Running it
+Each scoreboard display has its own key, fetches the current game, and is told as soon as that
+changes. An edit that's saved during a period never changes that period, and takes effect at the
+next break.
 
-    stet build
-    SMTP=log MAIL_FROM=club@example.com tmp/main
+## A first game
+
+Run this in bash from the project's folder. It needs `stet`, `curl` and `jq`, and port 8080 has to
+be free. It keeps its data in a temporary folder, and sends no mail.
+
+```bash
+stet build
+demo=$(mktemp -d)
+DATA=$demo/data SMTP=log MAIL_FROM=club@example.com tmp/main >"$demo/log" 2>&1 &
+server=$!
+url=http://127.0.0.1:8080
+curl -s --retry 10 --retry-connrefused -o /dev/null $url/healthz
+
+# Ann joins, with the code that's mailed to her. Here the mail goes to the log.
+curl -s $url/join-code --json '{"name": "ann@example.com"}'
+for _ in {1..30}; do grep -q 'Code: ' "$demo/log" && break; sleep 1; done
+code=$(sed -n 's/.*Code: \([A-Za-z0-9_-]*\).*/\1/p' "$demo/log")
+form='{"name": "ann@example.com", "password": "a long password", "code": "'$code'"}'
+token=$(curl -s $url/join --json "$form" | jq -r .token)
+ann() { curl -s -H "Authorization: Bearer $token" "$@"; }
+
+# She sets up a venue with a preset and a display.
+venue=$url/venues/$(ann $url/venues --json '{"name": "Town rink"}' | jq -r .id)
+hockey='{"name": "Hockey", "periods": 3, "period_seconds": 1200, "direction": "down",
+  "break_seconds": [600, 600],
+  "overtime": {"seconds": 300, "break_seconds": 60, "sudden_death": true}}'
+preset=$(ann $venue/presets --json "$hockey" | jq -r .id)
+key=$(ann $venue/displays --json '{"name": "North wall"}' | jq -r .key)
+
+# This prints part of what the display fetches.
+display() {
+  curl -s -H "Authorization: Bearer $key" $url/board | jq -c '.game | {status,
+    period: .period.number, minutes: (.period.length_ms / 60000),
+    version: .preset.version, pending: .pending_preset.version}'
+}
+
+# She makes a game, and begins its first period.
+game=$venue/games/$(ann $venue/games --json '{"preset_id": "'$preset'"}' | jq -r .id)
+ann -X POST $game/begin-period -o /dev/null
+display
+
+# During that period, she shortens the preset's periods from 20 minutes to 15.
+ann -X PUT $venue/presets/$preset --json "${hockey/1200/900}" -o /dev/null
+display
+
+# To save waiting for the horn, she sets the clock to zero.
+ann -X PUT $game/clock --json '{"period": 1, "clock_ms": 0}' -o /dev/null
+display
+
+kill $server
+```
+
+After the build's own messages, it prints these three lines.
+
+```text
+{"status":"running","period":1,"minutes":20,"version":1,"pending":null}
+{"status":"running","period":1,"minutes":20,"version":1,"pending":2}
+{"status":"on_break","period":2,"minutes":15,"version":2,"pending":null}
+```
+
+The second line shows the edit waiting, as version 2, while period 1 keeps its 20 minutes. The third
+shows that it has taken effect at the break, so period 2 will last 15.
+
+## How a game works
+
+A venue runs one game at a time, so a building with two rinks is two venues. An operator makes a
+game from a preset, begins each period, stops and starts the clock, and adds points. A period ends
+by itself when its time runs out. The next begins only when an operator says so, however much of the
+break is left.
+
+If regulation ends level and the preset has an overtime, that follows. A sudden-death overtime ends
+at the first score. A game has at most one overtime, and is a draw if that ends level too.
+
+### What a display is shown
+
+A display fetches `/board`, and fetches it again at each `changed` event from `/board/events`.
+
+A game's `status` is `not_started`, `running`, `stopped`, `on_break`, `finished` or `called_off`.
+Its `period` and `preset` are those being played, or else the next, or the last once it has
+finished. One that's called off has no `period`, and keeps the `preset` that it had.
+`period.clock_ms` and `break_left_ms` are as of the reply. A display ticks them on by itself, while
+the game is `running` or `on_break`, and stops at zero or at `period.length_ms`.
+
+A game that has finished with no overtime played also has a `deciding_preset`, in the form of
+`preset`. It's the preset and version by which nothing more follows, which differs from `preset` if
+an edit or a switch reached the game after its last period began. For any other game it's null.
+
+### Editing a preset, or switching to another
+
+Each edit of a preset is a new version. It takes effect at once before the game or in a break.
+During a period it waits for the break, and is shown meanwhile as the game's `pending_preset`.
+
+If the game was made with the wrong preset, switch it to the right one. A switch takes effect just
+as an edit does, and keeps the game's id, score, periods played and clock corrections. A break then
+has the new preset's length, counted from when the period ended. From the switch on, edits of the
+new preset reach the game, and those of the old one don't. Naming the preset that the game was last
+given changes nothing.
+
+An edit or a switch gets 409 `cuts_game_short`, and saves nothing, if it would leave a game under
+way fewer regulation periods still to begin, or take away its overtime. Send it again with
+`?cut_game_short=true` if that's what you meant. Shorter periods need no confirming.
+
+A switch to a preset that isn't in the venue's library gets 404. Otherwise it gets 409 for the first
+of `not_the_current_game`, `game_over` and `cuts_game_short` that applies.
+
+### Correcting the score
+
+To take back a goal, correct the score. **Send `from`,** which is the score that you were looking
+at, as in `{"home": 1, "away": 0, "from": {"home": 2, "away": 0}}`. If another operator has changed
+the score meanwhile, you then get 409 `score_changed`, and their point isn't lost. A correction
+without `from` replaces whatever the score is.
+
+### Setting the clock
+
+If the horn has gone for period 1 and the referee says to put 12 seconds back on a countdown, set
+its clock with `{"period": 1, "clock_ms": 12000}`. The period reopens, stopped at 12 seconds, and
+that works even if the game had finished. The game keeps a list of these clock corrections.
+
+Setting the clock never changes the score. `clock_ms` is read by the length and direction that the
+period began with, so its end is 0 counting down, or its length counting up.
+
+| The period | Set to its end | Set to anything else |
+|-|-|-|
+| In progress | It ends at once, as if it had run out | A running clock runs on from there, and a stopped one stays stopped |
+| Ended | Nothing changes, and it isn't listed | It reopens, `stopped`, with the version that it began with |
+
+It gets 409 for the first of these that applies: `not_the_current_game`, `not_started`, `game_over`,
+`wrong_period`, `clock_out_of_range`, and `too_many_corrections` once 1,000 are listed. `game_over`
+means that the game was called off, or that a side is ahead after sudden death. To take that goal
+back, correct the score first.
+
+## Running it for a club
+
+`stet build` writes the service to tmp/main, which takes its settings from the environment. It needs
+`SMTP` and `MAIL_FROM`, to mail the codes with which operators join and reset their passwords.
 
 | Setting | |
 |-|-|
@@ -22,48 +157,13 @@ changes. An edit that's saved during a period takes effect at the next break.
 create a venue can fill the server, or leave the venue on someone else's list. The setting doesn't
 remove venues that already exist, so set it from the start.
 
-There, and when an operator is added, an address matches only an account whose mail goes to the same
-domain. Case is otherwise ignored. Two addresses that differ only as `q@οδος.gr` and `q@οδοσ.gr` do
-are at different domains, but can't both have accounts: whoever joins second gets 409 `taken`.
-
 Back up `DATA` before you upgrade. A new version opens an older one's data, but the older one may
 not open it again afterward.
 
-Replace each word in capitals with the value from an earlier reply. CODE is in the mail.
-
-    url=127.0.0.1:8080
-    curl $url/join-code --json '{"name": "ann@example.com"}'
-    curl $url/join --json '{"name": "ann@example.com", "password": "a long password", "code": "CODE"}'
-    ann='Authorization: Bearer TOKEN'
-    curl $url/venues -H "$ann" --json '{"name": "Town rink"}'
-    curl $url/venues/VENUE/presets -H "$ann" --json '{"name": "Hockey", "periods": 3,
-      "period_seconds": 1200, "direction": "down", "break_seconds": [600, 600],
-      "overtime": {"seconds": 300, "break_seconds": 60, "sudden_death": true}}'
-    curl $url/venues/VENUE/displays -H "$ann" --json '{"name": "North wall"}'
-    curl $url/venues/VENUE/games -H "$ann" --json '{"preset_id": "PRESET"}'
-    curl $url/venues/VENUE/games/GAME/begin-period -H "$ann" -X POST
-    curl $url/board -H 'Authorization: Bearer KEY'
-    curl $url/board/events -H 'Authorization: Bearer KEY' -N
-
-To take back a goal, correct the score. **Send `from`,** the score that you were looking at. If
-another operator has changed it meanwhile, you then get 409 `score_changed`, and their point isn't
-lost. A correction without `from` replaces whatever the score is.
-
-    curl $url/venues/VENUE/games/GAME/score -H "$ann" -X PUT \
-      --json '{"home": 1, "away": 0, "from": {"home": 2, "away": 0}}'
-
-If the horn has gone for period 1 and the referee says to put 12 seconds back, set its clock. The
-period reopens, stopped at 12 seconds, and that works even if the game had finished.
-
-    curl $url/venues/VENUE/games/GAME/clock -H "$ann" -X PUT --json '{"period": 1, "clock_ms": 12000}'
-    curl $url/venues/VENUE/games/GAME/start-clock -H "$ann" -X POST
-    curl $url/venues/VENUE/games/GAME/clock-corrections -H "$ann"
-
-If the game was made with the wrong preset, switch it to the right one.
-
-    curl $url/venues/VENUE/games/GAME/preset -H "$ann" -X PUT --json '{"preset_id": "OTHER"}'
-
 ## Routes
+
+Send an operator's token or a display's key in the header `Authorization: Bearer …`. Bodies are
+JSON.
 
 | Route | Body | |
 |-|-|-|
@@ -82,7 +182,7 @@ the board, the presets and the games, but not a game's clock corrections.
 |-|-|-|
 | `GET /board` | | The current game |
 | `GET /board/events` | | Server-sent events. Fetch the board again at each `changed` |
-| `GET`, `POST /presets` and `GET`, `PUT`, `DELETE /presets/:id` | A preset, as above | `direction` is `up` or `down`, there's one break between each two periods, and `overtime` is optional. A `PUT` that would cut the current game short needs `?cut_game_short=true` |
+| `GET`, `POST /presets` and `GET`, `PUT`, `DELETE /presets/:id` | A preset, as in the first game | `direction` is `up` or `down`, there's one break between each two periods, and `overtime` is optional. A `PUT` that would cut the current game short needs `?cut_game_short=true` |
 | `GET`, `POST /games` and `GET`, `DELETE /games/:id` | `preset_id` | A new game becomes the current one |
 | `PUT /games/:id/preset` | `preset_id` | Switches the game to the latest version of that preset. One that would cut it short needs `?cut_game_short=true` |
 | `POST /games/:id/begin-period` | | Begins the next period or overtime, with its clock running |
@@ -98,41 +198,6 @@ A list has `items`, and `next` if there may be more, which is passed back as `?f
 write that repeats an `Idempotency-Key` header within a day isn't done twice, so send one with
 points. The repeat gets the first reply, with the clock as it was then, or else 409 `already_done`.
 
-A game's `status` is `not_started`, `running`, `stopped`, `on_break`, `finished` or `called_off`.
-Its `period` and `preset` are those being played, or else the next, or the last once it has
-finished. One that's called off has no `period`, and keeps the `preset` that it had. An edit or a
-switch that's waiting for the break is its `pending_preset`. `period.clock_ms` and `break_left_ms`
-are as of the reply. A display ticks them on by itself, while the game is `running` or `on_break`,
-and stops at zero or at `period.length_ms`.
-
-A game that has finished with no overtime played also has a `deciding_preset`, in the form of
-`preset`. It's the preset and version by which nothing more follows, which differs from `preset` if
-an edit or a switch reached the game after its last period began. For any other game it's null.
-
-An edit gets 409 `cuts_game_short`, and saves nothing, if it would leave a game under way fewer
-regulation periods still to begin, or take away its overtime. Send it again with
-`?cut_game_short=true` if that's what you meant. Shorter periods need no confirming.
-
-A switch keeps the game's id, score, periods played and clock corrections. Like an edit, it takes
-effect at once before the game or in a break, and otherwise waits for the break. A break then has
-the new preset's length, counted from when the period ended. From the switch on, edits of the new
-preset reach the game, and those of the old one don't. Naming the preset that the game was last
-given changes nothing. A preset that isn't in the venue's library gets 404, and otherwise a switch
-gets 409 for the first of `not_the_current_game`, `game_over` and `cuts_game_short` that applies.
-
-Setting the clock never changes the score. `clock_ms` is read by the length and direction that the
-period began with, so its end is 0 counting down, or its length counting up.
-
-| The period | Set to its end | Set to anything else |
-|-|-|-|
-| In progress | It ends at once, as if it had run out | A running clock runs on from there, and a stopped one stays stopped |
-| Ended | Nothing changes, and it isn't listed | It reopens, `stopped`, with the version that it began with |
-
-It gets 409 for the first of these that applies: `not_the_current_game`, `not_started`, `game_over`,
-`wrong_period`, `clock_out_of_range`, and `too_many_corrections` once 1,000 are listed. `game_over`
-means that the game was called off, or that a side is ahead after sudden death. To take that goal
-back, correct the score first.
-
 ## Limits
 
 - Beginning a period can't be undone, and time can then no longer be put back on the one before.
@@ -141,17 +206,26 @@ back, correct the score first.
   new one is deleted.
 - Only the log shows that mail isn't going out. `/forgot` still gets 202, and `/healthz` 200.
 - An account has 20 sessions at most. Another login ends the one that was used least recently.
+- In `VENUE_CREATORS`, and when an operator is added, an address matches only an account whose mail
+  goes to the same domain. Case is otherwise ignored. Two addresses that differ only as `q@οδος.gr`
+  and `q@οδοσ.gr` do are at different domains, but can't both have accounts. Whoever joins second
+  gets 409 `taken`.
 - The service's first version let an edit replace the rules of a game that had finished. A game that
   it saved that way shows the edit as its `deciding_preset`, since the earlier rules weren't kept.
 
 ## What's proved, and what's tested
 
-Proved of how the current game is played and shown, for every preset and time:
+`stet prove` checks the proofs, which cover every input. `stet test --scripts` runs the tests, which
+cover the cases that they try.
+
+### Proved of a game
+
+These are proved of how the current game is played and shown, for every preset and time.
 - The clock stays between zero and the period's length, as the preset that's shown gives it. It
   keeps real time while it runs, stands still while it's stopped, and jumps only when it's set. A
   period ends when its time runs out, and sooner only by sudden death, being set to its end or being
   called off.
-- Setting the clock does what the table above says, to exactly that value. The period keeps its
+- Setting the clock does what its table above says, to exactly that value. The period keeps its
   version, and the game keeps its score and any edit that had reached it. While the game's list of
   corrections has room, it's refused only for the reasons above, in that order.
 - A period that's set to its end by mistake can be put back, however much later, if nothing else has
@@ -183,7 +257,9 @@ Proved of how the current game is played and shown, for every preset and time:
 - The score, status and period that are sent are the game's own. A break counts down in real time
   from the length that the preset gives it, and rests at zero.
 
-Proved of what every route saves, including any that's added later, and checked again at each save:
+### Proved of what's saved
+
+These are proved of every route, including any that's added later, and checked again at each save.
 - No period mixes two presets or two versions. A period keeps its version, even if it's corrected or
   reopened, and periods begin in order, each with the latest version that its game was given.
 - A clock jumps only in a change that adds that jump to the end of the game's list, with the true
@@ -206,7 +282,8 @@ Proved of what every route saves, including any that's added later, and checked 
 It's also proved that a route can open a venue's saved presets, games and clock corrections only for
 that venue's own operators and displays. That displays can't read the corrections is only tested.
 
-Where the proofs stop:
+### Where the proofs stop
+
 - They trust the library to store rows, to write JSON, and to say whose a session or a key is.
 - They take the machine's time as given. If that's set forward, a running clock jumps on, and its
   period may end. If it's set back, the clock goes back as far as where it was last started, and
@@ -217,8 +294,13 @@ Where the proofs stop:
 - It's only tested that an outsider can't learn who a venue's operators are, which displays it has,
   or how many presets and games. What the time that a reply takes gives away isn't tested.
 
-Also only tested: joining, password reset, which account is added as an operator, that a display's
-key changes nothing, who may make and revoke keys, who is named as registering each, how clock
-corrections are shown and paged, that live events arrive, the limits, that games saved by an older
-version are read as they were, and that saves survive crashes, repeats and requests that arrive
-together. Mail is tested with a simulated relay, and not a real one.
+### Only tested
+
+- Joining, password reset and which account is added as an operator are only tested. Mail is tested
+  with a simulated relay, and not a real one.
+- It's only tested that a display's key changes nothing, who may make and revoke keys, and who is
+  named as registering each.
+- It's only tested how clock corrections are shown and paged, that live events arrive, and that the
+  limits are kept.
+- It's only tested that games saved by an older version are read as they were, and that saves
+  survive crashes, repeats and requests that arrive together.
